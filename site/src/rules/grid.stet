@@ -1,0 +1,62 @@
+// The fine grid that lies under every room.
+
+pub const columns = 160
+pub const rows = 120
+pub const cell_count = columns * rows
+
+pub type Column = Int where 0 <= it < columns
+pub type Row = Int where 0 <= it < rows
+
+pub data Cell { x: Column, y: Row }
+
+// Lengths are in tenths of a cell, so that a diagonal step is a whole number too.
+pub const straight_step = 10
+pub const diagonal_step = 14
+
+pub fn Cell.new(x: Column, y: Row) -> Cell { Cell { x, y } }
+
+// The cell's place in a list that has an item for each cell.
+pub fn Cell.index(self) -> Int { @y * columns + @x }
+
+// Each cell has up to eight neighbors.
+pub fn Cell.is_next_to(self, other: Cell) -> Bool {
+  self != other and -1 <= @x - other.x <= 1 and -1 <= @y - other.y <= 1
+}
+
+pub fn step_length(from: Cell, to: Cell) -> Int {
+  if from.x == to.x or from.y == to.y { straight_step } else { diagonal_step }
+}
+
+// The cells of a straight line, leaving out `from` so that lines can be joined end to end.
+pub fn line_after(from: Cell, to: Cell) -> List<Cell> {
+  steps = max((to.x - from.x).abs(), (to.y - from.y).abs())
+  var cells = List<Cell>()
+  for step in 1..=steps {
+    cells.push(Cell(part_way(from.x, to.x, step, steps), part_way(from.y, to.y, step, steps)))
+  }
+
+  cells
+}
+
+fn part_way(from: Int, to: Int, step: Int, steps: Int) -> Int {
+  from + (2 * (to - from) * step + steps).floor_div(2 * steps)
+}
+
+// A rectangle of cells.
+pub data Area { left: Column, top: Row, width: u8, height: u8 }
+
+pub fn Area.new(left: Column, top: Row, width: u8, height: u8) -> Area {
+  Area { left, top, width, height }
+}
+
+pub fn Area.has(self, cell: Cell) -> Bool {
+  @left <= cell.x < @left + @width and @top <= cell.y < @top + @height
+}
+
+// Every cell of the grid, a row at a time.
+pub fn all_cells() -> List<Cell> {
+  claim result.size == cell_count
+  claim every cell: Cell { result[cell.index()] == cell }
+
+  List.filled_by(cell_count, index => Cell(index % columns, index / columns))
+}
