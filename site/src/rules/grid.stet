@@ -18,6 +18,9 @@ pub fn Cell.new(x: Column, y: Row) -> Cell { Cell { x, y } }
 // The cell's place in a list that has an item for each cell.
 pub fn Cell.index(self) -> Int { @y * columns + @x }
 
+// Whether a loop that goes a row at a time has passed this cell when it gets to `x` and `y`.
+pub spec fn Cell.is_before(self, x: Int, y: Int) -> Bool { @y < y or (@y == y and @x < x) }
+
 // Each cell has up to eight neighbors.
 pub fn Cell.is_next_to(self, other: Cell) -> Bool {
   self != other and -1 <= @x - other.x <= 1 and -1 <= @y - other.y <= 1
@@ -53,10 +56,22 @@ pub fn Area.has(self, cell: Cell) -> Bool {
   @left <= cell.x < @left + @width and @top <= cell.y < @top + @height
 }
 
-// Every cell of the grid, a row at a time.
-pub fn all_cells() -> List<Cell> {
-  claim result.size == cell_count
-  claim every cell: Cell { result[cell.index()] == cell }
+// The area's cells, a row at a time.
+pub fn Area.cells(self) -> List<Cell> {
+  claim every cell: Cell { result.has(cell) == @has(cell) }
 
-  List.filled_by(cell_count, index => Cell(index % columns, index / columns))
+  var cells = List<Cell>()
+  for y in @top..min(@top + @height, rows) {
+    invariant every cell: Cell { cells.has(cell) == (@has(cell) and cell.y < y) }
+
+    for x in @left..min(@left + @width, columns) {
+      invariant every cell: Cell { cells.has(cell) == (@has(cell) and cell.is_before(x, y)) }
+
+      cells.push(Cell(x, y))
+    }
+  }
+
+  cells
 }
+
+pub fn all_cells() -> List<Cell> { Area(0, 0, columns, rows).cells() }
