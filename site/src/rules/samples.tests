@@ -1,0 +1,14 @@
+// A room that's plain enough to work out by hand.
+import ./grid { Area, Cell }
+import ./imp { Imp }
+import ./plan { Piece, Plan }
+
+pub const needle = Imp { breed: :needle, hole: Cell(10, 60) }
+pub const lummox = Imp { breed: :lummox, hole: Cell(20, 60) }
+
+pub const closet = Plan {
+  bed: Area(100, 50, 10, 20),
+  furniture: [Piece { kind: :wardrobe, area: Area(50, 4, 20, 26) }],
+  imps: [needle, lummox],
+  chalk: 1500,
+}
