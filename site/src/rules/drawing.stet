@@ -1,0 +1,112 @@
+// The chalk on a room's floor. The game's three rules are claims on this type and its methods.
+import ./grid { Cell }
+import ./imp { Imp }
+import ./plan { Plan }
+import ./room { Room }
+import ./route { Route }
+import ./stroke { Stroke, cost_of, marks_of }
+import ./way { is_way }
+
+pub type Refusal = leaves_no_mark | too_little_chalk | seals_out(Imp)
+
+pub type Drawing {
+  pub readonly room: Frozen<Room>,
+  pub readonly strokes: List<Stroke>,
+  pub readonly chalk_left: Int,
+  pub readonly routes: List<Route>,
+}
+  // Every imp has a route to the bed, and no way that's wide enough for it is shorter.
+  claim @room.has_routes(marks_in(@strokes), @routes)
+  // All of the room's chalk is either in the hand or on the floor.
+  claim @chalk_left + @strokes.sum(stroke => stroke.cost) == @room.plan.chalk
+  claim @chalk_left >= 0 and every stroke in @strokes { stroke.cost > 0 }
+
+spec fn marks_in(strokes: [Stroke]) -> [Cell] { strokes.flat_map(stroke => stroke.marks) }
+
+fn Drawing.marks(self) -> List<Cell> {
+  claim result == marks_in(@strokes)
+
+  @strokes.flat_map(stroke => stroke.marks)
+}
+
+// A clean floor.
+pub fn Drawing.new(plan: Plan) -> Drawing {
+  claim result.room.plan == plan and result.strokes.is_empty()
+
+  room = Room(plan)
+  :open(routes) = room.passage([]) else panic("this room's furniture seals an imp out")
+  Drawing { room: Frozen.of(room), strokes: [], chalk_left: plan.chalk, routes }
+}
+
+// Adds a stroke along the trail, or fails with a Refusal and changes nothing.
+pub fn Drawing.draw(edit self, trail: [Cell]) {
+  spec marks = marks_of(old @room.plan, trail)
+  spec cost = cost_of(old @room.plan, trail)
+  claim if fails { identical(self, old self) }
+  claim if succeeds { @room == old @room and @chalk_left == old @chalk_left - cost }
+  claim if succeeds { @strokes == old @strokes + [Stroke(@room.plan, trail)] }
+
+  // A stroke is only refused for a reason that's true.
+  claim if fails Refusal.leaves_no_mark { marks.is_empty() }
+  claim if fails Refusal.too_little_chalk { cost > @chalk_left }
+  claim if fails Refusal.seals_out(imp) { @room.seals_out(marks_in(@strokes) + marks, imp) }
+
+  stroke = Stroke(@room.plan, trail)
+  if stroke.marks.is_empty() { fail Refusal.leaves_no_mark }
+  if stroke.cost > @chalk_left { fail Refusal.too_little_chalk }
+  match @room.passage(@marks() + stroke.marks) {
+    :sealed_to(imp) => fail Refusal.seals_out(imp)
+    :open(routes) => @routes = routes
+  }
+
+  @chalk_left -= stroke.cost
+  @strokes.push(stroke)
+}
+
+// Rubs a stroke out, and returns its chalk to the hand.
+pub fn Drawing.erase(edit self, index: Int) {
+  require 0 <= index < @strokes.size
+  claim @chalk_left == old @chalk_left + (old @strokes)[index].cost
+  claim @room == old @room and @strokes == (old @strokes)[..index] + (old @strokes)[index + 1..]
+
+  @chalk_left += @strokes.remove(index).cost
+  marks = @strokes.flat_map(stroke => stroke.marks)
+  passage = @room.passage(marks)
+
+  // The old routes are all still open, so erasing is never refused.
+  prove every mark in marks { marks_in(old @strokes).has(mark) }
+  prove every route in @routes {
+    is_way(route.imp, @room.solids + marks, @room.plan.bed, route.cells)
+  }
+
+  prove passage is :open(_)
+  :open(routes) = passage else panic("less chalk can't seal an imp out")
+  @routes = routes
+}
+
+// The stroke with the nearest mark, if one is within `reach` cells. The newest wins a tie.
+pub fn Drawing.stroke_near(self, cell: Cell, reach: Int) -> Int? {
+  var nearest: Int? = none, least = reach * reach
+  for index, stroke in @strokes {
+    for mark in stroke.marks {
+      squared = (mark.x - cell.x).pow(2) + (mark.y - cell.y).pow(2)
+      if squared <= least { (nearest, least) = (index, squared) }
+    }
+  }
+
+  nearest
+}
+
+// What would spoil the game: no part of an imp is ever on chalk, furniture or a wall.
+pub proof fn no_imp_trespasses(drawing: Drawing, route: Route, place: Cell, cell: Cell) {
+  require drawing.routes.has(route) and route.cells.has(place)
+  require route.imp.breed.covers(place, cell)
+  claim not drawing.room.plan.is_solid(cell)
+  claim every stroke in drawing.strokes { not stroke.marks.has(cell) }
+}
+
+// Nor does any order of drawing and erasing make chalk, or lose any.
+pub proof fn chalk_is_never_made_or_lost(drawing: Drawing) {
+  claim drawing.chalk_left <= drawing.room.plan.chalk
+  claim drawing.strokes.is_empty() == (drawing.chalk_left == drawing.room.plan.chalk)
+}

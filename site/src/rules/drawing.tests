@@ -1,0 +1,67 @@
+import ./samples { closet, lummox, needle }
+import ./stroke { trail_through }
+
+fn upright(x: Int, top: Int, bottom: Int) -> List<Cell> {
+  trail_through([Cell(x, top), Cell(x, bottom)])
+}
+
+fn lengths(drawing: Drawing) -> List<Int> { drawing.routes.map(route => route.length) }
+
+test "a wall across the room is refused, and costs nothing" {
+  var drawing = Drawing(closet)
+  expect drawing.draw(upright(80, 4, 115)) fails Refusal.seals_out(needle)
+  expect drawing.strokes.is_empty() and drawing.chalk_left == 1500
+  expect lengths(drawing) == [900, 800]
+}
+
+test "a wall that joins the furniture has to leave a gap for the fattest imp" {
+  var drawing = Drawing(closet)
+  expect drawing.draw(upright(60, 20, 107)) fails Refusal.seals_out(lummox)
+  drawing.draw(upright(60, 20, 106))
+  expect drawing.routes[1].cells.has(Cell(60, 111))
+}
+
+test "the stroke that would close the last gap is the one that's refused" {
+  var drawing = Drawing(closet)
+  drawing.draw(upright(80, 4, 60))
+  expect drawing.draw(upright(80, 61, 115)) fails Refusal.seals_out(needle)
+  expect drawing.strokes.size == 1
+}
+
+test "a dot at the mouth of a mousehole is refused" {
+  var drawing = Drawing(closet)
+  expect drawing.draw([needle.hole]) fails Refusal.seals_out(needle)
+}
+
+test "a stroke has to mark the floor" {
+  var drawing = Drawing(closet)
+  expect drawing.draw([]) fails Refusal.leaves_no_mark
+  expect drawing.draw(upright(105, 52, 60)) fails Refusal.leaves_no_mark
+}
+
+test "the last of the chalk can be used, and no more" {
+  var drawing = Drawing(Plan { ..closet, chalk: 130 })
+  expect drawing.draw(upright(80, 50, 61)) fails Refusal.too_little_chalk
+  drawing.draw(upright(80, 50, 60))
+  expect drawing.chalk_left == 0
+}
+
+test "erasing one of two strokes that overlap returns its chalk, and leaves the other whole" {
+  var drawing = Drawing(closet), alone = Drawing(closet)
+  drawing.draw(upright(80, 40, 70))
+  drawing.draw(upright(80, 55, 75))
+  expect drawing.chalk_left == 1500 - 330 - 230
+  drawing.erase(0)
+  alone.draw(upright(80, 55, 75))
+  expect drawing.chalk_left == 1500 - 230 and drawing.routes == alone.routes
+  drawing.erase(0)
+  expect drawing.chalk_left == 1500 and lengths(drawing) == [900, 800]
+}
+
+test "the rag finds the nearest stroke that's within its reach" {
+  var drawing = Drawing(closet)
+  drawing.draw(upright(80, 40, 50))
+  drawing.draw(upright(84, 40, 50))
+  near = [76, 77, 81, 82, 83].map(x => drawing.stroke_near(Cell(x, 45), 3))
+  expect near == [none, some(0), some(0), some(1), some(1)]
+}

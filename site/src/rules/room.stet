@@ -1,0 +1,57 @@
+// A room that's ready to be searched.
+import ./footing { Footing }
+import ./grid { Cell, all_cells }
+import ./imp { Imp }
+import ./plan { Plan }
+import ./route { Route, is_shortest_route, shortest_route }
+import ./way { is_sealed_out }
+
+// The furniture never moves, so each imp's footing among it is only worked out once.
+pub type Room {
+  pub readonly plan: Plan,
+  pub readonly solids: ProofOnly<List<Cell>>,
+  footings: List<Footing>,
+}
+  claim every cell: Cell { @solids.has(cell) == @plan.is_solid(cell) }
+  claim @footings.size == @plan.imps.size
+  claim every i, footing in @footings {
+    footing.breed == @plan.imps[i].breed and footing.solids == @solids
+  }
+
+pub type Passage = open(List<Route>) | sealed_to(Imp)
+
+pub fn Room.new(plan: Plan) -> Room {
+  claim result.plan == plan
+
+  solids = all_cells().filter(cell => plan.is_solid(cell))
+  footings = plan.imps.map(imp => Footing(imp.breed).blocked_by(solids))
+  Room { plan, solids: proof_only(solids), footings }
+}
+
+// There's a route for each imp, in order, and each is that imp's shortest past these marks.
+pub spec fn Room.has_routes(self, marks: [Cell], routes: [Route]) -> Bool {
+  routes.size == @plan.imps.size and every i, route in routes {
+    route.imp == @plan.imps[i] and is_shortest_route(route, @solids + marks, @plan.bed)
+  }
+}
+
+pub spec fn Room.seals_out(self, marks: [Cell], imp: Imp) -> Bool {
+  @plan.imps.has(imp) and is_sealed_out(imp, @solids + marks, @plan.bed)
+}
+
+// How the imps would get to the bed, if these cells were marked with chalk.
+pub fn Room.passage(self, marks: [Cell]) -> Passage {
+  claim match result {
+    :open(routes) => @has_routes(marks, routes)
+    :sealed_to(imp) => @seals_out(marks, imp)
+  }
+
+  var routes = List<Route>()
+  for i, imp in @plan.imps {
+    route =
+      shortest_route(imp, @footings[i].blocked_by(marks), @plan.bed) else return :sealed_to(imp)
+    routes.push(route)
+  }
+
+  :open(routes)
+}
