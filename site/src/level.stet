@@ -1,0 +1,32 @@
+// The six rooms that the apprentice is put to bed in.
+import ./plans
+import ./rules/plan { Plan }
+
+pub type Flooring = boards | flagstones
+
+pub table Level | title: Str   | flooring: Flooring | hue: Int {
+  garret        | "Garret"     | :boards            | 26
+  scullery      | "Scullery"   | :flagstones        | 18
+  library       | "Library"    | :boards            | 8
+  undercroft    | "Undercroft" | :flagstones        | 225
+  glasshouse    | "Glasshouse" | :flagstones        | 165
+  study         | "Study"      | :boards            | 285
+}
+
+pub table plan_of(level: Level) -> Plan {
+  :garret     => plans.garret
+  :scullery   => plans.scullery
+  :library    => plans.library
+  :undercroft => plans.undercroft
+  :glasshouse => plans.glasshouse
+  :study      => plans.study
+}
+
+pub table story_of(level: Level) -> Str {
+  :garret     => "Your first night, and only one imp. Turn the gap away from it, and then make it walk."
+  :scullery   => "Needle slips between the barrels, and Lummox can't. But Lummox is twice as quick."
+  :library    => "The shelves are half a maze already. A few short strokes will finish the job."
+  :undercroft => "There's little chalk, and only fat imps. A wall with cracks in it is still a wall to them."
+  :glasshouse => "They come from three sides, and there's nothing to build on but flowerpots."
+  :study      => "Your master is away, and every imp in the house knows it."
+}
