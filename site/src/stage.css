@@ -1,0 +1,14 @@
+.stage {
+  position: relative;
+  aspect-ratio: 4 / 3;
+  border-radius: 6px;
+  box-shadow: 0 12px 50px #000a;
+}
+
+canvas {
+  position: absolute;
+  inset: 0;
+  width: 100%;
+  height: 100%;
+  border-radius: inherit;
+}
