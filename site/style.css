@@ -30,6 +30,7 @@ body {
   max-width: calc(var(--stage-width) + var(--panel-width) + 4rem);
   margin: 0 auto;
   padding: 0 1.25rem;
+  background: none;
 }
 
 .game > header {

@@ -13,3 +13,14 @@ test "each room has its own story, and its bed is painted where it stands" {
   expect tab.has_text(css(".notice"), "Needle slips between the barrels")
   expect color_on(tab, "#scenery", 73, 57) != sheet and color_on(tab, "#scenery", 129, 57) == sheet
 }
+
+test "a piece of furniture is painted over just the cells that it takes up" {
+  tab = open_game()
+  tab.click("Scullery")
+
+  // The table stands on end, from (68, 70) to (85, 101), and is redder than the floor.
+  for (x, y) in [(68, 70), (85, 101), (68, 101)] { expect color_on(tab, "#scenery", x, y).r > 85 }
+  for (x, y) in [(67, 85), (86, 85), (76, 69), (76, 102)] {
+    expect color_on(tab, "#scenery", x, y).r < 85
+  }
+}

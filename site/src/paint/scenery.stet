@@ -6,6 +6,7 @@ import ../level { Level, plan_of }
 import ../rules/grid { Cell, columns, rows }
 import ../rules/plan { wall }
 import ./bed { paint_bed }
+import ./furniture { paint_piece }
 import ./pen { Pen, Point, box, disc, glow, middle_of, outline, placed, shape }
 
 const width = F64(columns)
@@ -22,6 +23,7 @@ pub fn paint_scenery(pen: Pen, level: Level) {
   }
 
   glow(pen, "255 185 105", 0.2, F64(plan.bed.left + 10), F64(plan.bed.top + 10), 85.0)
+  for piece in plan.furniture { paint_piece(pen, piece, edit rng) }
   paint_bed(pen, plan.bed)
   paint_walls(pen, edit rng)
   for imp in plan.imps { paint_mousehole(pen, imp.hole) }
