@@ -72,3 +72,33 @@ h1 em { color: var(--candle); }
   line-height: 1.3;
   text-align: center;
 }
+
+.notice.alarming { color: var(--alarm); }
+
+.panel {
+  display: flex;
+  flex-direction: column;
+  grid-area: panel;
+  gap: 0.75rem;
+}
+
+.panel section {
+  display: grid;
+  gap: 0.65rem;
+  padding: 0.85rem 1rem;
+  border: 1px solid var(--edge);
+  border-radius: 10px;
+  background: var(--slate);
+}
+
+.panel h2 {
+  display: flex;
+  justify-content: space-between;
+  margin: 0;
+  color: var(--dim);
+  font-size: 1rem;
+  font-weight: 400;
+  font-variant-numeric: lining-nums tabular-nums;
+}
+
+.panel h2 span { color: var(--chalk); }

@@ -1,7 +1,15 @@
 import widgets/tabs
+import ./chalk_box { ChalkBox }
 import ./game
-import ./level { Level, story_of }
+import ./hand
+import ./level { Level }
+import ./notice { Notice }
 import ./stage { Stage }
+
+fn enter(level: Level) {
+  hand.cancel()
+  game.enter(level)
+}
 
 view Page() {
   <main class="game dark">
@@ -12,14 +20,15 @@ view Page() {
         aria-label="Rooms"
         items={Level.all}
         selected={game.level}
-        on.select={game.enter(value)}
+        on.select={enter(value)}
       >
         view label(level) { {level.title} }
       </tabs.Tabs>
     </header>
     <tabs.Panel id="rooms" class="room">
       <Stage/>
-      <p class="notice">{story_of(game.level)}</p>
+      <Notice/>
+      <div class="panel"><ChalkBox/></div>
     </tabs.Panel>
   </main>
 }

@@ -17,3 +17,30 @@ pub fn color_on(tab: BrowserTab, canvas: Str, x: Int, y: Int) -> TestColor {
   (left, top) = pixel_of(tab, x, y)
   tab.color_at(css(canvas), left, top)
 }
+
+pub fn point_at(tab: BrowserTab, x: Int, y: Int) {
+  (left, top) = pixel_of(tab, x, y)
+  tab.point_at(css(".stage"), left, top)
+}
+
+// Presses at the first place and drags through the rest, without letting go.
+pub fn drag(tab: BrowserTab, places: [(Int, Int)]) {
+  for i, (x, y) in places {
+    point_at(tab, x, y)
+    if i == 0 { tab.pointer_down() }
+  }
+}
+
+pub fn draw(tab: BrowserTab, places: [(Int, Int)]) {
+  drag(tab, places)
+  tab.pointer_up()
+}
+
+pub fn text_of(tab: BrowserTab, selector: Str) -> Text { tab.texts(css(selector)).join(" | ") }
+
+pub fn chalk_left(tab: BrowserTab) -> Text { text_of(tab, "#chalk-left") }
+
+pub fn shows_chalk(tab: BrowserTab, x: Int, y: Int) -> Bool {
+  color = color_on(tab, "#chalk", x, y)
+  color.a > 150 and min(color.r, color.g) > 215 and color.b > 200
+}

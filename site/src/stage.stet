@@ -1,19 +1,70 @@
 // The room, as a stack of canvases. Each is painted only when what it shows has changed.
 import browser
 import ./game
+import ./hand
+import ./paint/chalk { paint_marks }
 import ./paint/pen { Pen, clean_pen }
 import ./paint/scenery { paint_scenery }
+import ./rules/grid { Cell, columns, rows }
 
 pub view Stage() {
+  // Only the pointer that began a stroke can go on with it, so a resting palm does no harm.
+  var pointer: Int? = none
+
   task show_scenery {
     restart on game.level
 
     await next_draw()
-    canvas = document.element("canvas#scenery")
-    if clean_pen(canvas) is some(pen) { paint_scenery(pen, game.level) }
+    if clean_pen(document.element("canvas#scenery")) is some(pen) { paint_scenery(pen, game.level) }
   }
 
-  <div class="stage" role="img" aria-label="The {game.level.title}'s floor">
+  task show_chalk {
+    restart on game.drawing.strokes, game.level, hand.trail
+
+    await next_draw()
+    if clean_pen(document.element("canvas#chalk")) is some(pen) { paint_chalk(pen) }
+  }
+
+  fn press(event: PointerEvent) {
+    if event.button != 0 or @pointer is not none { return }
+    @pointer = event.id
+    hand.press(cell_under(event))
+  }
+
+  fn move(event: PointerEvent) {
+    if @pointer is none or @pointer == event.id { hand.move_to(cell_under(event)) }
+  }
+
+  fn release(event: PointerEvent, is_canceled: Bool = false) {
+    if @pointer != event.id { return }
+    @pointer = none
+    if is_canceled { hand.cancel() } else { hand.lift() }
+  }
+
+  <div
+    class="stage"
+    role="img"
+    aria-label="The {game.level.title}'s floor"
+    on.pointerdown={press(event)}
+    on.pointermove={move(event)}
+    on.pointerup={release(event)}
+    on.pointercancel={release(event, is_canceled: true)}
+  >
     <canvas id="scenery" width="1600" height="1200"></canvas>
+    <canvas id="chalk" width="1600" height="1200"></canvas>
   </div>
+}
+
+fn cell_under(event: PointerEvent) -> Cell {
+  Cell {
+    x: (event.x / event.width * F64(columns)).floor().to_int_clamped(0, columns - 1),
+    y: (event.y / event.height * F64(rows)).floor().to_int_clamped(0, rows - 1),
+  }
+}
+
+fn paint_chalk(pen: Pen) {
+  for stroke in hand.preview.strokes { paint_marks(pen, stroke.marks, chalk.white) }
+  if hand.objection is some(:seals_out(_)) {
+    paint_marks(pen, game.drawing.stroke_along(hand.trail).marks, chalk.red)
+  }
 }

@@ -4,10 +4,12 @@ import ./imp { Imp }
 import ./plan { Plan }
 import ./room { Room }
 import ./route { Route }
-import ./stroke { Stroke, cost_of, marks_of }
+import ./stroke { Stroke, affordable_part, cost_of, marks_of }
 import ./way { is_way }
 
 pub type Refusal = leaves_no_mark | too_little_chalk | seals_out(Imp)
+
+pub type Trial = allowed(Drawing) | refused(Refusal)
 
 pub type Drawing {
   pub readonly room: Frozen<Room>,
@@ -61,6 +63,20 @@ pub fn Drawing.draw(edit self, trail: [Cell]) {
 
   @chalk_left -= stroke.cost
   @strokes.push(stroke)
+}
+
+// The stroke that a hand makes along this trail, which stops where the chalk runs out.
+pub fn Drawing.stroke_along(self, trail: [Cell]) -> Stroke {
+  Stroke(@room.plan, affordable_part(@room.plan, trail, @chalk_left))
+}
+
+// What would come of drawing along this trail for as long as the chalk lasts.
+pub fn Drawing.trial(self, trail: [Cell]) -> Trial {
+  stroke = @stroke_along(trail)
+  if stroke.marks.is_empty() and stroke.trail != trail { return :refused(:too_little_chalk) }
+  var next = self
+  next.draw(stroke.trail) catch refusal { return :refused(refusal) }
+  :allowed(next)
 }
 
 // Rubs a stroke out, and returns its chalk to the hand.

@@ -65,3 +65,10 @@ test "the rag finds the nearest stroke that's within its reach" {
   near = [76, 77, 81, 82, 83].map(x => drawing.stroke_near(Cell(x, 45), 3))
   expect near == [none, some(0), some(0), some(1), some(1)]
 }
+
+test "a trial stops where the chalk runs out, and then no more can be drawn" {
+  :allowed(drawing) =
+    Drawing(Plan { ..closet, chalk: 135 }).trial(upright(80, 50, 90)) else panic("refused")
+  expect drawing.strokes[0].marks == upright(80, 50, 60) and drawing.chalk_left == 5
+  expect drawing.trial(upright(30, 50, 90)) is :refused(:too_little_chalk)
+}

@@ -1,0 +1,77 @@
+import test_tabs { css }
+import ./player {
+  chalk_left, color_on, drag, draw, open_game, pixel_of, point_at, shows_chalk, text_of,
+}
+
+with test_tabs
+
+test "a stroke shows where it's drawn, and wears the chalk down as it goes" {
+  tab = open_game()
+  expect chalk_left(tab) == "320.0 inches"
+  drag(tab, [(40, 40), (40, 80)])
+  expect chalk_left(tab) == "277.0 inches"
+  point_at(tab, 40, 90)
+  tab.pointer_up()
+  point_at(tab, 60, 90)
+  expect chalk_left(tab) == "267.0 inches"
+  expect shows_chalk(tab, 40, 40) and shows_chalk(tab, 40, 90)
+  expect not shows_chalk(tab, 42, 60) and not shows_chalk(tab, 50, 90)
+
+  share = tab.bounding_box(css(".stub")).width / tab.bounding_box(css(".groove")).width
+  expect share.is_near(267.0 / 320.0, 0.005)
+}
+
+test "a closed ring turns red while it's held, and is refused when it's let go" {
+  tab = open_game()
+  drag(tab, [(60, 40), (100, 40), (100, 80), (60, 80), (60, 50)])
+  expect shows_chalk(tab, 80, 40)
+  point_at(tab, 60, 40)
+  expect text_of(tab, ".notice") == "This stroke would seal Grub out, so it will be refused."
+  held = color_on(tab, "#chalk", 80, 40)
+  expect held.r > 240 and held.g < 120
+
+  tab.pointer_up()
+  expect text_of(tab, ".notice")
+    == "Refused: that would seal Grub out. Leave a gap 5 inches wide. No chalk was spent."
+  expect chalk_left(tab) == "320.0 inches" and color_on(tab, "#chalk", 80, 40).a == 0
+  draw(tab, [(60, 40), (100, 40)])
+  expect tab.has_text(css(".notice"), "Your first night")
+}
+
+test "a stroke stops where the chalk runs out" {
+  tab = open_game()
+  draw(tab, [(10, 36), (150, 36)])
+  draw(tab, [(10, 40), (150, 40)])
+  draw(tab, [(10, 80), (150, 80)])
+  expect chalk_left(tab) == "0.0 inches"
+  expect shows_chalk(tab, 41, 80) and not shows_chalk(tab, 43, 80)
+  draw(tab, [(10, 90), (20, 90)])
+  expect tab.has_text(css(".notice"), "too little chalk")
+}
+
+test "scribbling on the quilt costs nothing" {
+  tab = open_game()
+  draw(tab, [(75, 60), (85, 70)])
+  expect text_of(tab, ".notice") == "Chalk only takes on bare floor."
+  expect chalk_left(tab) == "320.0 inches"
+}
+
+test "a stroke that's dragged out of the room ends at the wall" {
+  tab = open_game()
+  draw(tab, [(145, 60), (175, 60)])
+  expect chalk_left(tab) == "307.0 inches" and shows_chalk(tab, 155, 60)
+}
+
+test "a second finger doesn't disturb a stroke, and an interrupted touch draws nothing" {
+  tab = open_game()
+  (left, top) = pixel_of(tab, 40, 40)
+  (right, bottom) = pixel_of(tab, 120, 80)
+  tab.finger_down(css(".stage"), left, top)
+  tab.finger_down(css(".stage"), right, top, finger: 2)
+  tab.finger_move(css(".stage"), right, bottom, finger: 2)
+  tab.finger_up(finger: 2)
+  tab.finger_move(css(".stage"), left, bottom)
+  expect chalk_left(tab) == "277.0 inches"
+  tab.cancel_touch()
+  expect chalk_left(tab) == "320.0 inches" and not shows_chalk(tab, 40, 50)
+}

@@ -1,0 +1,49 @@
+// Chalk on the floor.
+import browser
+import random
+import ../rules/grid { Cell }
+import ./pen { Pen, Point, middle_of }
+
+pub const white = "244 240 228"
+pub const red = "255 96 84"
+
+// The grain comes from the stroke's first mark, so it doesn't shimmer as the stroke grows.
+pub fn paint_marks(pen: Pen, marks: [Cell], rgb: Str) {
+  first = marks.first() else return
+  var rng = random.new(first.index())
+  points = List.filled_by(marks.size, at => smoothed(marks, at))
+
+  pen.begin_path()
+  for at, point in points {
+    // A stroke breaks off where it passes over furniture.
+    if at == 0 or not marks[at].is_next_to(marks[at - 1]) { pen.move_to(point.x - 0.01, point.y) }
+    pen.line_to(point.x, point.y)
+  }
+
+  for (thickness, opacity) in [(3.0, 0.05), (1.8, 0.08), (0.9, 0.66)] {
+    pen.line_width = thickness
+    pen.stroke_style = "rgb({rgb} / {opacity})"
+    pen.stroke()
+  }
+
+  pen.fill_style = "rgb({rgb} / 0.7)"
+  for point in points {
+    for _ in 0..9 {
+      size = 0.1 + 0.2 * rng.float()
+      pen.fill_rect(
+        point.x - 0.1 + 0.3 * rng.normal(),
+        point.y - 0.1 + 0.3 * rng.normal(),
+        size,
+        size,
+      )
+    }
+  }
+}
+
+// The middle of a cell, eased toward its neighbors along the line to hide the grid's stair steps.
+pub fn smoothed(cells: [Cell], at: Int) -> Point {
+  if at == 0 or at == cells.size - 1 { return middle_of(cells[at]) }
+  (before, cell, after) = (cells[at - 1], cells[at], cells[at + 1])
+  if not (cell.is_next_to(before) and cell.is_next_to(after)) { return middle_of(cell) }
+  Point(F64(before.x + cell.x + after.x) / 3.0 + 0.5, F64(before.y + cell.y + after.y) / 3.0 + 0.5)
+}
