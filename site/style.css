@@ -18,6 +18,7 @@
 }
 
 body {
+  min-height: 100dvh;
   background: radial-gradient(120% 90% at 35% 0%, #221a38, #0e0b18) fixed;
   color: var(--chalk);
 }

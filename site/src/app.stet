@@ -1,5 +1,6 @@
 import widgets/tabs
 import ./chalk_box { ChalkBox }
+import ./forecast { Forecast }
 import ./game
 import ./hand
 import ./level { Level }
@@ -28,7 +29,7 @@ view Page() {
     <tabs.Panel id="rooms" class="room">
       <Stage/>
       <Notice/>
-      <div class="panel"><ChalkBox/></div>
+      <div class="panel"><Forecast/><ChalkBox/></div>
     </tabs.Panel>
   </main>
 }

@@ -2,9 +2,9 @@
 import browser
 import ./game
 import ./hand
-import ./paint/chalk { paint_marks }
-import ./paint/pen { Pen, clean_pen }
+import ./paint/pen { clean_pen }
 import ./paint/scenery { paint_scenery }
+import ./picture { animate, paint_chalk }
 import ./rules/grid { Cell, columns, rows }
 
 pub view Stage() {
@@ -52,6 +52,7 @@ pub view Stage() {
   >
     <canvas id="scenery" width="1600" height="1200"></canvas>
     <canvas id="chalk" width="1600" height="1200"></canvas>
+    <canvas id="action" width="1280" height="960" on.mount={await animate(element)}></canvas>
   </div>
 }
 
@@ -59,12 +60,5 @@ fn cell_under(event: PointerEvent) -> Cell {
   Cell {
     x: (event.x / event.width * F64(columns)).floor().to_int_clamped(0, columns - 1),
     y: (event.y / event.height * F64(rows)).floor().to_int_clamped(0, rows - 1),
-  }
-}
-
-fn paint_chalk(pen: Pen) {
-  for stroke in hand.preview.strokes { paint_marks(pen, stroke.marks, chalk.white) }
-  if hand.objection is some(:seals_out(_)) {
-    paint_marks(pen, game.drawing.stroke_along(hand.trail).marks, chalk.red)
   }
 }

@@ -3,6 +3,8 @@ import browser
 import ../rules/grid { Area }
 import ./pen { Pen, Point, box, disc, outline, placed, shape }
 
+pub type Mood = worried | happy | asleep | startled
+
 // The bed is painted as if it were 20 cells by 28, and stretched to fit.
 fn on_bed(pen: Pen, bed: Area, paint: fn()) {
   placed(pen, Point(F64(bed.left), F64(bed.top)), 0.0, () => {
@@ -50,4 +52,24 @@ fn paint_quilt(pen: Pen) {
   box(pen, "#ffffff1c", 6.0, 12.0, 8.0, 12.5, corner: 4.0)
   box(pen, "#f3e9d4", 0.9, 11.0, 18.2, 2.3, corner: 0.8)
   for x in [6.2, 13.8] { disc(pen, "#efbd94", x, 11.3, 0.95) }
+}
+
+pub fn paint_face(pen: Pen, bed: Area, mood: Mood) {
+  ink = "#3a2016"
+  on_bed(pen, bed, () => {
+    for x in [8.8, 11.2] {
+      if mood == :startled { disc(pen, "#fff", x, 8.1, 0.9) }
+      if mood == :asleep {
+        outline(pen, ink, 0.25, "M{x - 0.6} 8.1 q0.6 0.6 1.2 0")
+      } else {
+        disc(pen, ink, x, 8.1, 0.38)
+      }
+    }
+
+    match mood {
+      :worried => outline(pen, ink, 0.25, "M9.2 10 q0.8 -0.6 1.6 0")
+      :happy | :asleep => outline(pen, ink, 0.25, "M9.1 9.5 q0.9 0.9 1.8 0")
+      :startled => disc(pen, ink, 10.0, 9.9, 0.7)
+    }
+  })
 }

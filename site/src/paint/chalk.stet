@@ -42,8 +42,12 @@ pub fn paint_marks(pen: Pen, marks: [Cell], rgb: Str) {
 
 // The middle of a cell, eased toward its neighbors along the line to hide the grid's stair steps.
 pub fn smoothed(cells: [Cell], at: Int) -> Point {
-  if at == 0 or at == cells.size - 1 { return middle_of(cells[at]) }
-  (before, cell, after) = (cells[at - 1], cells[at], cells[at + 1])
-  if not (cell.is_next_to(before) and cell.is_next_to(after)) { return middle_of(cell) }
-  Point(F64(before.x + cell.x + after.x) / 3.0 + 0.5, F64(before.y + cell.y + after.y) / 3.0 + 0.5)
+  reach = min(2, min(at, cells.size - 1 - at))
+  near = cells[at - reach..at + reach + 1]
+  for i in 1..near.size {
+    if not near[i].is_next_to(near[i - 1]) { return middle_of(cells[at]) }
+  }
+
+  count = F64(near.size)
+  Point(F64(near.sum(cell => cell.x)) / count + 0.5, F64(near.sum(cell => cell.y)) / count + 0.5)
 }

@@ -1,6 +1,7 @@
 // The chalk on a room's floor. The game's three rules are claims on this type and its methods.
 import ./grid { Cell }
 import ./imp { Imp }
+import ./night { dawn, score }
 import ./plan { Plan }
 import ./room { Room }
 import ./route { Route }
@@ -99,6 +100,8 @@ pub fn Drawing.erase(edit self, index: Int) {
   :open(routes) = passage else panic("less chalk can't seal an imp out")
   @routes = routes
 }
+
+pub fn Drawing.lasts_until_dawn(self) -> Bool { score(@routes) == dawn }
 
 // The stroke with the nearest mark, if one is within `reach` cells. The newest wins a tie.
 pub fn Drawing.stroke_near(self, cell: Cell, reach: Int) -> Int? {

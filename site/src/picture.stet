@@ -1,0 +1,28 @@
+// What goes on the canvases that change as the game is played.
+import browser
+import ./game
+import ./hand
+import ./paint/chalk { paint_marks }
+import ./paint/evening { paint_evening }
+import ./paint/pen { Pen, clean_pen }
+import ./paint/routes { paint_lane }
+
+pub fn paint_chalk(pen: Pen) {
+  for route in hand.preview.routes { paint_lane(pen, route) }
+  for stroke in hand.preview.strokes { paint_marks(pen, stroke.marks, chalk.white) }
+  if hand.objection is some(:seals_out(_)) {
+    paint_marks(pen, game.drawing.stroke_along(hand.trail).marks, chalk.red)
+  }
+}
+
+pub fn animate(canvas: HTMLCanvasElement) {
+  is_still = Window.matches_media("(prefers-reduced-motion: reduce)")
+  loop {
+    now = await Window.next_frame()
+    pen = clean_pen(canvas) else return
+    paint_frame(pen, if is_still { 0.0 } else { now / 1000.0 })
+  }
+}
+
+// `seconds` only drives the fidgeting, so it can stand still for someone who'd rather it did.
+fn paint_frame(pen: Pen, seconds: F64) { paint_evening(pen, hand.preview, seconds) }
