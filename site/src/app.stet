@@ -1,19 +1,21 @@
+import widgets/shortcuts
 import widgets/tabs
+import widgets/tooltips
 import ./chalk_box { ChalkBox }
+import ./commands { run }
 import ./forecast { Forecast }
 import ./game
-import ./hand
 import ./level { Level }
 import ./notice { Notice }
 import ./stage { Stage }
 
-fn enter(level: Level) {
-  hand.cancel()
-  game.enter(level)
-}
-
 view Page() {
-  <main class="game dark">
+  var listener = shortcuts.Listener()
+
+  <main
+    class="game dark"
+    on.keydown={if @listener.press(event, commands.keyed) is some(order) { run(order) }}
+  >
     <header>
       <h1>"Chalk " <em>"until"</em> " Cockcrow"</h1>
       <tabs.Tabs
@@ -21,7 +23,7 @@ view Page() {
         aria-label="Rooms"
         items={Level.all}
         selected={game.level}
-        on.select={enter(value)}
+        on.select={run(:enter(value))}
       >
         view label(level) { {level.title} }
       </tabs.Tabs>
@@ -31,5 +33,6 @@ view Page() {
       <Notice/>
       <div class="panel"><Forecast/><ChalkBox/></div>
     </tabs.Panel>
+    <tooltips.Tooltips/>
   </main>
 }

@@ -10,3 +10,17 @@
   border-radius: 4px 12px 5px 4px / 4px 16px 5px 4px;
   background: linear-gradient(#fff, var(--chalk) 45%, #b4ae9f);
 }
+
+.buttons { display: grid; grid-template-columns: repeat(3, 1fr); gap: 0.4rem; }
+.buttons button { padding-inline: 0; }
+
+.tool {
+  flex-direction: column;
+  gap: 0.15rem;
+  height: auto;
+  padding-block: 0.5rem 0.35rem;
+  border: 1px solid var(--edge);
+  background: #ffffff08;
+}
+
+.tool[aria-pressed="true"] { border-color: var(--chalk); background: var(--chalk); color: var(--slate); }

@@ -1,31 +1,79 @@
-// The player's hand, and the stroke that it's in the middle of.
+// The player's hand: what it holds, where it is, and the stroke that it's in the middle of.
 import ./game
 import ./rules/drawing { Drawing, Refusal, Trial }
 import ./rules/grid { Cell }
-import ./rules/stroke { extend_trail }
+import ./rules/stroke { Stroke, extend_trail, trail_through }
+
+pub type Tool = chalk | ruler | rag
+
+pub const rag_reach = 4
+
+pub var tool = Tool.chalk
+
+// It's none while the hand is away from the room.
+pub var place: Cell? = none
 
 // Where the hand has been since it went down. It's empty while the hand is up.
 pub var trail: List<Cell> = []
 
 pub live is_down = not @trail.is_empty()
 
-live trial: Trial? = if @is_down { game.drawing.trial(@trail) } else { none }
+live trial: Trial? = if @is_down and @tool != :rag { game.drawing.trial(@trail) } else { none }
 
-// The drawing as it would be if the hand were lifted now.
+// The drawing as it would be if the chalk were lifted now.
 pub live preview: Drawing = if @trial is some(:allowed(drawing)) { drawing } else { game.drawing }
 
-// Why the stroke would be refused if the hand were lifted now.
+// Why the stroke would be refused if the chalk were lifted now.
 pub live objection: Refusal? = if @trial is some(:refused(refusal)) { refusal } else { none }
 
-pub fn press(cell: Cell) { @trail = [cell] }
+// The rag takes one stroke at a time: the one that it's over, or the last that it was rubbed
+// across.
+live rag_index: Int? = if @tool == :rag and @place is some(place) {
+  last_stroke_near(game.drawing, @trail + [place])
+} else {
+  none
+}
+
+pub live stroke_under_rag: Stroke? = @rag_index.map(index => game.drawing.strokes[index])
+
+fn last_stroke_near(drawing: Drawing, cells: [Cell]) -> Int? {
+  for cell in reverse cells {
+    if drawing.stroke_near(cell, rag_reach) is some(index) { return index }
+  }
+
+  none
+}
+
+pub fn pick_up(next: Tool) {
+  cancel()
+  @tool = next
+}
+
+pub fn press(cell: Cell) {
+  @place = cell
+  @trail = [cell]
+}
 
 pub fn move_to(cell: Cell) {
-  if @is_down and @trail.last() != cell { extend_trail(edit @trail, cell) }
+  if @place == cell { return }
+  @place = cell
+  start = @trail.first() else return
+  if @tool == :ruler {
+    @trail = trail_through([start, cell])
+  } else {
+    extend_trail(edit @trail, cell)
+  }
 }
 
 pub fn lift() {
-  if @is_down { game.draw(replace(edit @trail, [])) }
+  if not @is_down { return }
+  if @tool != :rag { game.draw(@trail) } else if @rag_index is some(index) { game.erase(index) }
+  @trail = []
 }
 
-// Gives up the stroke without drawing it.
+// Gives up the gesture, and changes nothing.
 pub fn cancel() { @trail = [] }
+
+pub fn leave() {
+  if not @is_down { @place = none }
+}

@@ -10,6 +10,7 @@ import ./paint/routes { paint_lane }
 pub fn paint_chalk(pen: Pen) {
   for route in hand.preview.routes { paint_lane(pen, route) }
   for stroke in hand.preview.strokes { paint_marks(pen, stroke.marks, chalk.white) }
+  if hand.stroke_under_rag is some(stroke) { paint_marks(pen, stroke.marks, chalk.gold) }
   if hand.objection is some(:seals_out(_)) {
     paint_marks(pen, game.drawing.stroke_along(hand.trail).marks, chalk.red)
   }

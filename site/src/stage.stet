@@ -19,7 +19,7 @@ pub view Stage() {
   }
 
   task show_chalk {
-    restart on game.drawing.strokes, game.level, hand.trail
+    restart on game.drawing.strokes, game.level, hand.trail, hand.stroke_under_rag
 
     await next_draw()
     if clean_pen(document.element("canvas#chalk")) is some(pen) { paint_chalk(pen) }
@@ -48,6 +48,7 @@ pub view Stage() {
     on.pointerdown={press(event)}
     on.pointermove={move(event)}
     on.pointerup={release(event)}
+    on.pointerleave={hand.leave()}
     on.pointercancel={release(event, is_canceled: true)}
   >
     <canvas id="scenery" width="1600" height="1200"></canvas>

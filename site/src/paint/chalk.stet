@@ -5,6 +5,7 @@ import ../rules/grid { Cell }
 import ./pen { Pen, Point, middle_of }
 
 pub const white = "244 240 228"
+pub const gold = "255 190 60"
 pub const red = "255 96 84"
 
 // The grain comes from the stroke's first mark, so it doesn't shimmer as the stroke grows.

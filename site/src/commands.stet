@@ -1,0 +1,29 @@
+// What the buttons and their shortcuts do.
+import widgets/shortcuts { Command }
+import ./game
+import ./hand { Tool }
+import ./level { Level }
+
+pub type Order = pick_up(Tool) | undo | redo | sweep | cancel | enter(Level)
+
+pub live keyed: List<Command<Order>> = [
+  Command { id: :pick_up(:chalk), label: "Draw freehand", keys: "c" },
+  Command { id: :pick_up(:ruler), label: "Draw straight lines", keys: "r" },
+  Command { id: :pick_up(:rag), label: "Rub out a stroke", keys: "e" },
+  Command { id: :undo, label: "Undo", keys: "mod+z" },
+  Command { id: :redo, label: "Redo", keys: "mod+shift+z" },
+  Command { id: :cancel, label: "Give up a stroke", keys: "escape" },
+]
+
+pub fn run(order: Order) {
+  // A stroke that's half drawn mustn't land on a floor that has changed under it.
+  hand.cancel()
+  match order {
+    :pick_up(tool) => hand.pick_up(tool)
+    :undo => game.step_back()
+    :redo => game.step_forward()
+    :sweep => game.sweep()
+    :enter(level) => game.enter(level)
+    :cancel => {}
+  }
+}
