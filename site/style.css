@@ -17,6 +17,17 @@
   color-scheme: dark;
 }
 
+/* The look's own surfaces take the night's colors. */
+.game.dark {
+  --card: var(--slate);
+  --popover: var(--slate);
+  --secondary: #352d4c;
+  --muted: #352d4c;
+  --accent: #352d4c;
+  --border: var(--edge);
+  --muted-foreground: var(--dim);
+}
+
 body {
   min-height: 100dvh;
   background: radial-gradient(120% 90% at 35% 0%, #221a38, #0e0b18) fixed;
@@ -60,6 +71,7 @@ h1 em { color: var(--candle); }
   gap: 0 1.5rem;
   margin: 0;
   padding: 0;
+  outline: none;
 }
 
 .notice {

@@ -1,6 +1,7 @@
 import widgets/shortcuts
 import widgets/tabs
 import widgets/tooltips
+import ./bedtime { Bedtime, NightClock, Verdict }
 import ./chalk_box { ChalkBox }
 import ./commands { run }
 import ./forecast { Forecast }
@@ -8,6 +9,7 @@ import ./game
 import ./level { Level }
 import ./notice { Notice }
 import ./stage { Stage }
+import ./vigil
 
 view Page() {
   var listener = shortcuts.Listener()
@@ -31,7 +33,12 @@ view Page() {
     <tabs.Panel id="rooms" class="room">
       <Stage/>
       <Notice/>
-      <div class="panel"><Forecast/><ChalkBox/></div>
+      if vigil.phase != :evening { <NightClock/> }
+      <div class="panel">
+        <Forecast/>
+        if vigil.phase == :over { <Verdict/> } else { <ChalkBox/> }
+        <Bedtime/>
+      </div>
     </tabs.Panel>
     <tooltips.Tooltips/>
   </main>

@@ -3,8 +3,9 @@ import widgets/shortcuts { Command }
 import ./game
 import ./hand { Tool }
 import ./level { Level }
+import ./vigil
 
-pub type Order = pick_up(Tool) | undo | redo | sweep | cancel | enter(Level)
+pub type Order = pick_up(Tool) | undo | redo | sweep | go_on | cancel | enter(Level)
 
 pub live keyed: List<Command<Order>> = [
   Command { id: :pick_up(:chalk), label: "Draw freehand", keys: "c" },
@@ -12,18 +13,21 @@ pub live keyed: List<Command<Order>> = [
   Command { id: :pick_up(:rag), label: "Rub out a stroke", keys: "e" },
   Command { id: :undo, label: "Undo", keys: "mod+z" },
   Command { id: :redo, label: "Redo", keys: "mod+shift+z" },
-  Command { id: :cancel, label: "Give up a stroke", keys: "escape" },
+  Command { id: :go_on, label: "Blow out the candle, or skip to the end", keys: "b" },
+  Command { id: :cancel, label: "Give up a stroke, or the night", keys: "escape" },
 ]
 
 pub fn run(order: Order) {
   // A stroke that's half drawn mustn't land on a floor that has changed under it.
   hand.cancel()
+  if order != :go_on { vigil.relight() }
   match order {
     :pick_up(tool) => hand.pick_up(tool)
     :undo => game.step_back()
     :redo => game.step_forward()
     :sweep => game.sweep()
     :enter(level) => game.enter(level)
+    :go_on => vigil.go_on()
     :cancel => {}
   }
 }

@@ -3,6 +3,7 @@ import ./game
 import ./rules/drawing { Drawing, Refusal, Trial }
 import ./rules/grid { Cell }
 import ./rules/stroke { Stroke, extend_trail, trail_through }
+import ./vigil
 
 pub type Tool = chalk | ruler | rag
 
@@ -28,7 +29,7 @@ pub live objection: Refusal? = if @trial is some(:refused(refusal)) { refusal } 
 
 // The rag takes one stroke at a time: the one that it's over, or the last that it was rubbed
 // across.
-live rag_index: Int? = if @tool == :rag and @place is some(place) {
+live rag_index: Int? = if @tool == :rag and vigil.phase == :evening and @place is some(place) {
   last_stroke_near(game.drawing, @trail + [place])
 } else {
   none
@@ -50,6 +51,7 @@ pub fn pick_up(next: Tool) {
 }
 
 pub fn press(cell: Cell) {
+  if vigil.phase != :evening { return }
   @place = cell
   @trail = [cell]
 }

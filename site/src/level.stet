@@ -13,6 +13,8 @@ pub table Level | title: Str   | flooring: Flooring | hue: Int {
   study         | "Study"      | :boards            | 285
 }
 
+pub fn Level.next(self) -> Level? { Level.all.get(Int(self) + 1) }
+
 pub table plan_of(level: Level) -> Plan {
   :garret     => plans.garret
   :scullery   => plans.scullery

@@ -2,22 +2,42 @@
 import ./game
 import ./hand
 import ./level { story_of }
+import ./vigil
 import ./words { explain, inches }
 
-live warning: Text? = if hand.objection is some(:seals_out(imp)) {
-  "This stroke would seal {imp.breed.title} out, so it will be refused."
-} else if hand.is_down or hand.stroke_under_rag is not none {
-  none
-} else {
-  game.refusal.map(explain)
+data Message { text: Text, is_warning: Bool = false }
+
+live message = most_pressing()
+
+fn most_pressing() -> Message {
+  if vigil.phase == :night {
+    return Message { text: "The candle is out. It's all up to the chalk now." }
+  }
+
+  if vigil.phase == :over {
+    return Message { text: "Their footprints show the way that they came." }
+  }
+
+  if hand.objection is some(:seals_out(imp)) {
+    return warning("This stroke would seal {imp.breed.title} out, so it will be refused.")
+  }
+
+  if hand.stroke_under_rag is some(stroke) {
+    return Message {
+      text: "Rub out this stroke to get back {inches(stroke.cost)} inches of chalk.",
+    }
+  }
+
+  if not hand.is_down and game.refusal is some(refusal) { return warning(explain(refusal)) }
+  if hand.preview.lasts_until_dawn() {
+    return Message { text: "That will hold them. Blow out the candle!" }
+  }
+
+  Message { text: story_of(game.level) }
 }
 
-live remark: Text = if hand.stroke_under_rag is some(stroke) {
-  "Rub out this stroke to get back {inches(stroke.cost)} inches of chalk."
-} else {
-  story_of(game.level)
-}
+fn warning(text: Str) -> Message { Message { text, is_warning: true } }
 
 pub view Notice() {
-  <p class="notice" class.alarming={@warning is not none} role="status">{@warning else @remark}</p>
+  <p class="notice" class.alarming={@message.is_warning} role="status">{@message.text}</p>
 }

@@ -4,11 +4,16 @@ import ./game
 import ./hand
 import ./paint/chalk { paint_marks }
 import ./paint/evening { paint_evening }
+import ./paint/night { paint_night }
 import ./paint/pen { Pen, clean_pen }
 import ./paint/routes { paint_lane }
+import ./vigil
 
 pub fn paint_chalk(pen: Pen) {
-  for route in hand.preview.routes { paint_lane(pen, route) }
+  if vigil.phase == :evening {
+    for route in hand.preview.routes { paint_lane(pen, route) }
+  }
+
   for stroke in hand.preview.strokes { paint_marks(pen, stroke.marks, chalk.white) }
   if hand.stroke_under_rag is some(stroke) { paint_marks(pen, stroke.marks, chalk.gold) }
   if hand.objection is some(:seals_out(_)) {
@@ -26,4 +31,10 @@ pub fn animate(canvas: HTMLCanvasElement) {
 }
 
 // `seconds` only drives the fidgeting, so it can stand still for someone who'd rather it did.
-fn paint_frame(pen: Pen, seconds: F64) { paint_evening(pen, hand.preview, seconds) }
+fn paint_frame(pen: Pen, seconds: F64) {
+  if vigil.phase != :evening {
+    return paint_night(pen, game.drawing, vigil.minute, vigil.ending)
+  }
+
+  paint_evening(pen, hand.preview, seconds)
+}

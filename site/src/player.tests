@@ -44,3 +44,9 @@ pub fn shows_chalk(tab: BrowserTab, x: Int, y: Int) -> Bool {
   color = color_on(tab, "#chalk", x, y)
   color.a > 150 and min(color.r, color.g) > 215 and color.b > 200
 }
+
+// Grub has to go under the first wall and the desk, over the top of the second, and back down.
+pub fn win_the_garret(tab: BrowserTab) {
+  draw(tab, [(56, 15), (56, 80), (106, 80), (106, 90)])
+  draw(tab, [(126, 90), (126, 30)])
+}

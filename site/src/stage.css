@@ -1,12 +1,14 @@
 .stage {
   position: relative;
+  grid-area: stage;
   aspect-ratio: 4 / 3;
   border-radius: 6px;
   box-shadow: 0 12px 50px #000a;
-  cursor: crosshair;
   touch-action: none;
   user-select: none;
 }
+
+.lit { cursor: crosshair; }
 
 canvas {
   position: absolute;

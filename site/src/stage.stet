@@ -6,6 +6,7 @@ import ./paint/pen { clean_pen }
 import ./paint/scenery { paint_scenery }
 import ./picture { animate, paint_chalk }
 import ./rules/grid { Cell, columns, rows }
+import ./vigil
 
 pub view Stage() {
   // Only the pointer that began a stroke can go on with it, so a resting palm does no harm.
@@ -19,7 +20,7 @@ pub view Stage() {
   }
 
   task show_chalk {
-    restart on game.drawing.strokes, game.level, hand.trail, hand.stroke_under_rag
+    restart on game.drawing.strokes, game.level, hand.trail, hand.stroke_under_rag, vigil.phase
 
     await next_draw()
     if clean_pen(document.element("canvas#chalk")) is some(pen) { paint_chalk(pen) }
@@ -43,6 +44,7 @@ pub view Stage() {
 
   <div
     class="stage"
+    class.lit={vigil.phase == :evening}
     role="img"
     aria-label="The {game.level.title}'s floor"
     on.pointerdown={press(event)}

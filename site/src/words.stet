@@ -1,5 +1,7 @@
 // What the page says about the game.
 import ./rules/drawing { Refusal }
+import ./rules/night { clock_time, dawn, first_arrival, minutes_on }
+import ./rules/route { Route }
 
 // The page calls a cell an inch.
 pub fn inches(length: Int) -> Text { "{length / 10}.{length % 10}" }
@@ -10,6 +12,16 @@ pub fn explain(refusal: Refusal) -> Text {
     :too_little_chalk => "There's too little chalk left. Rub out a stroke to get some back."
     :seals_out(imp) => "Refused: that would seal {imp.breed.title} out. Leave a gap {imp.breed.width()} inches wide. No chalk was spent."
   }
+}
+
+pub fn verdict(routes: [Route]) -> Text {
+  arrival = first_arrival(routes)
+  margin = (arrival - dawn).abs().with_noun("minute", "minutes")
+  if arrival < dawn and routes.min_by(minutes_on) is some(first) {
+    return "{first.imp.breed.title} got to your toes at {clock_time(arrival)}, {margin} short of dawn."
+  }
+
+  "Your drawing used up all {dawn} minutes. The sun turned the imps to stone, with {margin} to spare."
 }
 
 expect [0, 7, 3200].map(inches) == ["0.0", "0.7", "320.0"]

@@ -12,15 +12,8 @@ pub const red = "255 96 84"
 pub fn paint_marks(pen: Pen, marks: [Cell], rgb: Str) {
   first = marks.first() else return
   var rng = random.new(first.index())
-  points = List.filled_by(marks.size, at => smoothed(marks, at))
 
-  pen.begin_path()
-  for at, point in points {
-    // A stroke breaks off where it passes over furniture.
-    if at == 0 or not marks[at].is_next_to(marks[at - 1]) { pen.move_to(point.x - 0.01, point.y) }
-    pen.line_to(point.x, point.y)
-  }
-
+  trace_marks(pen, marks)
   for (thickness, opacity) in [(3.0, 0.05), (1.8, 0.08), (0.9, 0.66)] {
     pen.line_width = thickness
     pen.stroke_style = "rgb({rgb} / {opacity})"
@@ -28,7 +21,8 @@ pub fn paint_marks(pen: Pen, marks: [Cell], rgb: Str) {
   }
 
   pen.fill_style = "rgb({rgb} / 0.7)"
-  for point in points {
+  for at in 0..marks.size {
+    point = smoothed(marks, at)
     for _ in 0..9 {
       size = 0.1 + 0.2 * rng.float()
       pen.fill_rect(
@@ -38,6 +32,17 @@ pub fn paint_marks(pen: Pen, marks: [Cell], rgb: Str) {
         size,
       )
     }
+  }
+}
+
+pub fn trace_marks(pen: Pen, marks: [Cell]) {
+  pen.begin_path()
+  for at, mark in marks {
+    point = smoothed(marks, at)
+
+    // A stroke breaks off where it passes over furniture. The nudge lets a lone dot show.
+    if at == 0 or not mark.is_next_to(marks[at - 1]) { pen.move_to(point.x - 0.01, point.y) }
+    pen.line_to(point.x, point.y)
   }
 }
 

@@ -16,10 +16,20 @@ const horn = "#fbe9c0"
 pub data Pose { at: Point, heading: F64, stride: F64 }
 
 pub fn paint_imp(pen: Pen, breed: Breed, pose: Pose) {
+  glow(pen, color_of(breed), 0.4, pose.at.x, pose.at.y, F64(breed.reach) + 5.5)
+  paint_body(pen, breed, pose, "rgb({color_of(breed)})")
+}
+
+// Daylight turns an imp to stone.
+pub fn paint_statue(pen: Pen, breed: Breed, pose: Pose, opacity: F64) {
+  pen.global_alpha = opacity
+  paint_body(pen, breed, pose, "#a5a0a5")
+  pen.global_alpha = 1
+}
+
+fn paint_body(pen: Pen, breed: Breed, pose: Pose, skin: Str) {
   radius = F64(breed.width()) / 2.0
-  skin = "rgb({color_of(breed)})"
   swing = pose.stride.sin()
-  glow(pen, color_of(breed), 0.4, pose.at.x, pose.at.y, radius + 5.0)
   placed(pen, pose.at, 0.12 * swing, () => {
     pen.scale(radius, radius)
     placed(pen, Point(0.0, 0.0), pose.heading, () => paint_tail(pen, skin, radius, swing))

@@ -1,0 +1,45 @@
+// The clock over the room, the verdict, and the button that moves the night along.
+import icons { Icon }
+import ./commands { run }
+import ./game
+import ./rules/night { clock_time, dawn }
+import ./vigil
+import ./words { verdict }
+
+live headline: Text = if game.drawing.lasts_until_dawn() {
+  "Cock-a-doodle-doo!"
+} else {
+  "Pinched!"
+}
+
+pub view NightClock() {
+  <p class="clock" role="timer">{clock_time(vigil.minute.floor().to_int_clamped(0, dawn))}</p>
+}
+
+pub view Verdict() {
+  <section class="verdict" class.won={game.drawing.lasts_until_dawn()} role="alert">
+    <h3>{@headline}</h3>
+    <p>{verdict(game.drawing.routes)}</p>
+  </section>
+}
+
+// One button serves for all three phases, so that it keeps the keyboard's focus.
+pub view Bedtime() {
+  live onward = if vigil.phase == :over and game.drawing.lasts_until_dawn() {
+    game.level.next()
+  } else {
+    none
+  }
+
+  if @onward is some(next) {
+    <button class="primary" on.click={run(:enter(next))}>"On to the {next.title}"</button>
+  }
+
+  <button class.primary={vigil.phase != :night and @onward is none} on.click={run(:go_on)}>
+    match vigil.phase {
+      :evening => { <Icon name={icons.moon}/> "Blow out the candle" }
+      :night => { <Icon name={icons.fast_forward}/> "Skip to the end" }
+      :over => { <Icon name={icons.flame}/> "Back to the drawing" }
+    }
+  </button>
+}

@@ -1,0 +1,69 @@
+import test_tabs { BrowserTab, css, wait }
+import ./player { chalk_left, color_on, drag, draw, open_game, text_of, win_the_garret }
+
+with test_tabs
+
+fn shows_imp(tab: BrowserTab, x: Int, y: Int) -> Bool { color_on(tab, "#action", x, y).a == 255 }
+
+test "with no chalk down, Grub walks straight to the bed, and gets there when the forecast said" {
+  tab = open_game()
+  tab.click("Blow out the candle")
+
+  // Two seconds are 48 minutes, in which Grub goes 33.6 cells.
+  wait(2020ms)
+  expect text_of(tab, ".clock") == "12:48 am"
+  expect shows_imp(tab, 40, 60) and not shows_imp(tab, 8, 60) and not shows_imp(tab, 50, 60)
+  wait(3s)
+  expect text_of(tab, ".clock") == "1:28 am" and shows_imp(tab, 70, 60)
+  expect text_of(tab, ".verdict")
+    == "Pinched! Grub got to your toes at 1:28 am, 272 minutes short of dawn."
+  expect not tab.is_visible("On to the Scullery")
+
+  tab.click("Back to the drawing")
+  tab.click("Blow out the candle")
+  expect text_of(tab, ".clock") == "12:00 am"
+  wait(1s)
+  expect text_of(tab, ".clock") != "12:00 am"
+}
+
+test "a drawing that lasts ends at cockcrow, and leads on to the next room" {
+  tab = open_game()
+  win_the_garret(tab)
+  expect text_of(tab, "#score") == "360 of 360 minutes"
+  expect text_of(tab, ".notice") == "That will hold them. Blow out the candle!"
+  expect text_of(tab, ".arrival") == "7:02 am"
+  tab.click("Blow out the candle")
+  tab.click("Skip to the end")
+  expect text_of(tab, ".clock") == "6:00 am"
+  expect tab.has_text(css(".verdict"), "with 62 minutes to spare")
+  tab.click("On to the Scullery")
+  expect chalk_left(tab) == "220.0 inches" and tab.is_visible("Blow out the candle")
+}
+
+test "the verdict names the imp that came first" {
+  tab = open_game()
+  tab.click("Scullery")
+  tab.click("Blow out the candle")
+  tab.click("Skip to the end")
+  expect tab.has_text(css(".verdict"), "Lummox got to your toes")
+}
+
+test "nothing can be drawn in the dark, not even the end of a stroke" {
+  tab = open_game()
+  drag(tab, [(40, 40), (40, 80)])
+  tab.press("b")
+  tab.pointer_up()
+  draw(tab, [(50, 40), (50, 80)])
+  expect chalk_left(tab) == "320.0 inches"
+  tab.press("escape")
+  draw(tab, [(50, 40), (50, 80)])
+  expect chalk_left(tab) == "277.0 inches"
+}
+
+test "leaving the room ends its night" {
+  tab = open_game()
+  tab.click("Blow out the candle")
+  expect tab.is_visible(css(".clock"))
+  tab.click("Library")
+  expect not tab.is_visible(css(".clock")) and tab.is_visible("Blow out the candle")
+}
