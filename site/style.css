@@ -64,6 +64,7 @@ h1 em { color: var(--candle); }
 
 [role="tablist"] { max-width: 100%; margin: 0; border: 0; box-shadow: none; }
 [role="tab"] { font-size: 1rem; }
+.sun { display: inline-flex; color: var(--candle); }
 
 .room {
   display: grid;

@@ -5,9 +5,8 @@ import ./bedtime { Bedtime, NightClock, Verdict }
 import ./chalk_box { ChalkBox }
 import ./commands { run }
 import ./forecast { Forecast }
-import ./game
-import ./level { Level }
 import ./notice { Notice }
+import ./rooms { Rooms }
 import ./stage { Stage }
 import ./vigil
 
@@ -20,15 +19,7 @@ view Page() {
   >
     <header>
       <h1>"Chalk " <em>"until"</em> " Cockcrow"</h1>
-      <tabs.Tabs
-        id="rooms"
-        aria-label="Rooms"
-        items={Level.all}
-        selected={game.level}
-        on.select={run(:enter(value))}
-      >
-        view label(level) { {level.title} }
-      </tabs.Tabs>
+      <Rooms/>
     </header>
     <tabs.Panel id="rooms" class="room">
       <Stage/>

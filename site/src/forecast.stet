@@ -1,18 +1,22 @@
 // How the night will go: the score, and when each imp gets to the bed.
 import browser
+import ./game
 import ./hand
 import ./paint/imps { Pose, paint_imp }
 import ./paint/pen { Point }
+import ./progress
 import ./rules/imp { Breed }
 import ./rules/night { clock_time, dawn, minutes_on, score }
 import ./rules/route { Route }
+import ./words { best_night }
 
 pub view Forecast() {
   live minutes = score(hand.preview.routes)
 
   <section aria-label="Forecast" class.holds={@minutes == dawn}>
     <h2>
-      "Night used up " if @minutes == dawn { <span>"All of it!"</span> }
+      "Night used up "
+      if progress.best_in(game.level) is some(best) { <span id="best">{best_night(best)}</span> }
     </h2>
     <p id="score"><strong>{@minutes}</strong> " of {dawn} minutes"</p>
     <ul aria-label="When each imp reaches the bed">

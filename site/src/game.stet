@@ -1,22 +1,40 @@
 // The room that's being played, and the drawing on its floor.
 import extra/undo { History }
 import ./level { Level, plan_of }
+import ./progress
 import ./rules/drawing { Drawing, Refusal }
 import ./rules/grid { Cell }
+import ./rules/notation { read_drawing, write_drawing }
 
-pub var level = Level.garret
-pub var drawing = Drawing(plan_of(:garret))
+pub var level = progress.last_level
+pub var drawing = saved_drawing(progress.last_level)
 pub var history = History<Drawing>.new(max_steps: 200)
 
 // Why the latest stroke was refused, if it was.
 pub var refusal: Refusal? = none
 
+live saved_text = progress.drawing_in(@level)
+
+// If another tab draws in this room, this one follows it, so that neither undoes the other's work.
+task follow_other_tabs {
+  restart on @saved_text
+
+  if @saved_text != write_drawing(@drawing) { load() }
+}
+
+fn saved_drawing(room: Level) -> Drawing { read_drawing(plan_of(room), progress.drawing_in(room)) }
+
+fn load() {
+  @drawing = saved_drawing(@level)
+  @history.clear()
+  @refusal = none
+}
+
 pub fn enter(next: Level) {
   if next == @level { return }
   @level = next
-  @drawing = Drawing(plan_of(next))
-  @history.clear()
-  @refusal = none
+  load()
+  progress.keep_level(next)
 }
 
 pub fn draw(trail: [Cell]) {
@@ -49,4 +67,7 @@ fn change_to(take next: Drawing) {
   after_change()
 }
 
-fn after_change() { @refusal = none }
+fn after_change() {
+  @refusal = none
+  progress.keep_drawing(@level, write_drawing(@drawing))
+}

@@ -1,4 +1,5 @@
 // The six rooms that the apprentice is put to bed in.
+import json { Json }
 import ./plans
 import ./rules/plan { Plan }
 
@@ -12,6 +13,8 @@ pub table Level | title: Str   | flooring: Flooring | hue: Int {
   glasshouse    | "Glasshouse" | :flagstones        | 165
   study         | "Study"      | :boards            | 285
 }
+
+pub Level is Json
 
 pub fn Level.next(self) -> Level? { Level.all.get(Int(self) + 1) }
 

@@ -1,6 +1,7 @@
 // The night, as it's played out once the candle is blown.
 import ./game
-import ./rules/night { minutes_to_play }
+import ./progress
+import ./rules/night { first_arrival, minutes_to_play }
 
 pub type Phase = evening | night | over
 
@@ -31,6 +32,13 @@ task pass_time {
   }
 }
 
+// A night belongs to one drawing, and another tab may change that.
+task end_with_drawing {
+  restart on game.drawing.strokes
+
+  relight()
+}
+
 pub fn go_on() {
   match @phase {
     :evening => begin()
@@ -48,6 +56,7 @@ fn begin() {
 fn finish() {
   @phase = :over
   @minute = minutes_to_play(game.drawing.routes)
+  progress.keep_night(game.level, first_arrival(game.drawing.routes))
 }
 
 pub fn relight() { @phase = :evening }

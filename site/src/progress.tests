@@ -1,0 +1,52 @@
+import test_tabs { BrowserTab, css, wait }
+import ./player { chalk_left, draw, open_game, shows_chalk, text_of, win_the_garret }
+
+with test_tabs
+
+fn sit_out_the_night(tab: BrowserTab) {
+  for _ in 0..3 { tab.press("b") }
+}
+
+test "each room keeps its own drawing, through a reload" {
+  tab = open_game()
+  draw(tab, [(40, 40), (40, 80)])
+  tab.click("Library")
+  draw(tab, [(60, 70), (70, 70)])
+  draw(tab, [(60, 76), (70, 76)])
+  tab.click("Undo")
+  tab.reload()
+  expect chalk_left(tab) == "147.0 inches" and shows_chalk(tab, 65, 70)
+  tab.click("Garret")
+  expect chalk_left(tab) == "277.0 inches" and not shows_chalk(tab, 65, 70)
+}
+
+test "the best night is kept, and only a dawn earns a sun" {
+  tab = open_game()
+  sit_out_the_night(tab)
+  expect text_of(tab, "#best") == "Best: 88" and tab.count(css(".sun")) == 0
+  win_the_garret(tab)
+  sit_out_the_night(tab)
+  tab.click("Sweep")
+  sit_out_the_night(tab)
+  expect text_of(tab, "#best") == "Best: 360 + 62" and tab.count(css(".sun")) == 1
+  tab.click("Library")
+  expect tab.count(css("#best")) == 0
+}
+
+test "two tabs add to the same drawing" {
+  (first, second) = (open_game(), open_game())
+  draw(first, [(40, 40), (40, 80)])
+  first.press("b")
+  draw(second, [(110, 50), (110, 60)])
+  wait(200ms)
+  expect chalk_left(first) == "264.0 inches" and chalk_left(second) == "264.0 inches"
+  expect first.is_disabled("Undo") and first.is_visible("Blow out the candle")
+}
+
+test "the game goes on when nothing can be saved" {
+  tab = open_game()
+  tab.set_storage_full(true)
+  draw(tab, [(40, 40), (40, 80)])
+  draw(tab, [(110, 50), (110, 60)])
+  expect chalk_left(tab) == "264.0 inches"
+}

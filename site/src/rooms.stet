@@ -1,0 +1,25 @@
+// The row of rooms. A sun marks each one in which the apprentice has seen the dawn.
+import icons { Icon }
+import widgets/tabs
+import ./commands { run }
+import ./game
+import ./level { Level }
+import ./progress
+import ./rules/night { dawn }
+
+pub view Rooms() {
+  <tabs.Tabs
+    id="rooms"
+    aria-label="Rooms"
+    items={Level.all}
+    selected={game.level}
+    on.select={run(:enter(value))}
+  >
+    view label(level) {
+      {level.title}
+      if progress.best_in(level) is some(best) and best >= dawn {
+        <span class="sun" role="img" aria-label="(survived)"><Icon name={icons.sun}/></span>
+      }
+    }
+  </tabs.Tabs>
+}
