@@ -5,6 +5,7 @@ import ./bedtime { Bedtime, NightClock, Verdict }
 import ./chalk_box { ChalkBox }
 import ./commands { run }
 import ./forecast { Forecast }
+import ./hints { HintButton }
 import ./notice { Notice }
 import ./rooms { Rooms }
 import ./stage { Stage }
@@ -29,6 +30,7 @@ view Page() {
         <Forecast/>
         if vigil.phase == :over { <Verdict/> } else { <ChalkBox/> }
         <Bedtime/>
+        if vigil.phase == :evening { <HintButton/> }
       </div>
     </tabs.Panel>
     <tooltips.Tooltips/>

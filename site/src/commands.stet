@@ -2,10 +2,20 @@
 import widgets/shortcuts { Command }
 import ./game
 import ./hand { Tool }
+import ./hints
 import ./level { Level }
 import ./vigil
 
-pub type Order = pick_up(Tool) | undo | redo | sweep | go_on | cancel | enter(Level)
+pub type Order =
+  | pick_up(Tool)
+  | undo
+  | redo
+  | sweep
+  | hint
+  | hide_hints
+  | go_on
+  | cancel
+  | enter(Level)
 
 pub live keyed: List<Command<Order>> = [
   Command { id: :pick_up(:chalk), label: "Draw freehand", keys: "c" },
@@ -26,8 +36,15 @@ pub fn run(order: Order) {
     :undo => game.step_back()
     :redo => game.step_forward()
     :sweep => game.sweep()
-    :enter(level) => game.enter(level)
+    :hint => hints.ask()
+    :hide_hints => hints.hide()
+    :enter(level) => enter(level)
     :go_on => vigil.go_on()
     :cancel => {}
   }
+}
+
+fn enter(level: Level) {
+  hints.hide()
+  game.enter(level)
 }

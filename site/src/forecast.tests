@@ -37,6 +37,6 @@ test "each imp is painted at its hole, as wide as the rules say" {
   tab = open_game()
   tab.click("Undercroft")
   test_tabs.wait(1s)
-  expect color_on(tab, "#action", 147, 20).a > 200 and color_on(tab, "#action", 145, 20).a < 100
-  expect color_on(tab, "#action", 151, 100).a == 255
+  expect color_on(tab, "#action", 147, 34).a > 200 and color_on(tab, "#action", 151, 41).a < 100
+  expect color_on(tab, "#action", 140, 8).a == 255
 }

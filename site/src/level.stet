@@ -28,10 +28,10 @@ pub table plan_of(level: Level) -> Plan {
 }
 
 pub table story_of(level: Level) -> Str {
-  :garret     => "Your first night, and only one imp. Turn the gap away from it, and then make it walk."
+  :garret     => "Your first night. Drag to trace the circle, gap and all. Then join it to the furniture, so that Grub has to go the long way round."
   :scullery   => "Needle slips between the barrels, and Lummox can't. But Lummox is twice as quick."
   :library    => "The shelves are half a maze already. A few short strokes will finish the job."
-  :undercroft => "There's little chalk, and only fat imps. A wall with cracks in it is still a wall to them."
+  :undercroft => "There's little chalk, and only fat imps. To them, a few well-placed dots are as good as a wall."
   :glasshouse => "They come from three sides, and there's nothing to build on but flowerpots."
   :study      => "Your master is away, and every imp in the house knows it."
 }

@@ -4,6 +4,7 @@ import ./hand
 import ./level { story_of }
 import ./vigil
 import ./words { explain, inches }
+import ./hints
 
 data Message { text: Text, is_warning: Bool = false }
 
@@ -31,6 +32,10 @@ fn most_pressing() -> Message {
   if not hand.is_down and game.refusal is some(refusal) { return warning(explain(refusal)) }
   if hand.preview.lasts_until_dawn() {
     return Message { text: "That will hold them. Blow out the candle!" }
+  }
+
+  if hints.is_asked {
+    return Message { text: "Your master would chalk the golden marks. Trace them, or do better." }
   }
 
   Message { text: story_of(game.level) }

@@ -2,7 +2,8 @@
 import browser
 import ./game
 import ./hand
-import ./paint/chalk { paint_marks }
+import ./hints
+import ./paint/chalk { paint_hint, paint_marks }
 import ./paint/evening { paint_evening }
 import ./paint/night { paint_night }
 import ./paint/pen { Pen, clean_pen }
@@ -12,6 +13,7 @@ import ./vigil
 pub fn paint_chalk(pen: Pen) {
   if vigil.phase == :evening {
     for route in hand.preview.routes { paint_lane(pen, route) }
+    for hint in hints.shown { paint_hint(pen, hint.marks) }
   }
 
   for stroke in hand.preview.strokes { paint_marks(pen, stroke.marks, chalk.white) }

@@ -63,9 +63,9 @@ pub const library = Plan {
 }
 
 pub const undercroft = Plan {
-  bed: Area(14, 46, 20, 28),
-  chalk: 1600,
-  imps: [imp(:lummox, 151, 20), imp(:lummox, 151, 100)],
+  bed: Area(14, 22, 20, 28),
+  chalk: 800,
+  imps: [imp(:lummox, 140, 8), imp(:lummox, 151, 34)],
   furniture: [
     piece(:pillar, 50, 16, 12, 12),
     piece(:pillar, 50, 41, 12, 12),

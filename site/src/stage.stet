@@ -2,6 +2,7 @@
 import browser
 import ./game
 import ./hand
+import ./hints
 import ./paint/pen { clean_pen }
 import ./paint/scenery { paint_scenery }
 import ./picture { animate, paint_chalk }
@@ -20,7 +21,12 @@ pub view Stage() {
   }
 
   task show_chalk {
-    restart on game.drawing.strokes, game.level, hand.trail, hand.stroke_under_rag, vigil.phase
+    restart on game.drawing.strokes,
+      game.level,
+      hand.trail,
+      hand.stroke_under_rag,
+      hints.shown,
+      vigil.phase
 
     await next_draw()
     if clean_pen(document.element("canvas#chalk")) is some(pen) { paint_chalk(pen) }

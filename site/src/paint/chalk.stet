@@ -35,6 +35,18 @@ pub fn paint_marks(pen: Pen, marks: [Cell], rgb: Str) {
   }
 }
 
+pub fn paint_hint(pen: Pen, marks: [Cell]) {
+  trace_marks(pen, marks)
+  pen.line_width = 3
+  pen.stroke_style = "rgb({gold} / 0.14)"
+  pen.stroke()
+  pen.line_width = if marks.size == 1 { 1.2 } else { 0.35 }
+  pen.stroke_style = "rgb({gold} / 0.75)"
+  pen.set_line_dash([1.2, 1.4])
+  pen.stroke()
+  pen.set_line_dash(List<F64>())
+}
+
 pub fn trace_marks(pen: Pen, marks: [Cell]) {
   pen.begin_path()
   for at, mark in marks {

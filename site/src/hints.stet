@@ -1,0 +1,40 @@
+// The master's strokes, given away one at a time for the player to trace.
+import icons { Icon }
+import ./commands { run }
+import ./game
+import ./master { masters_trails }
+import ./rules/stroke { Stroke }
+
+var times_asked = 0
+
+live trails = masters_trails(game.level)
+
+// The very first circle is shown unasked, so that a new player has somewhere to begin.
+live count = if game.level == :garret and game.drawing.strokes.is_empty() {
+  max(@times_asked, 1)
+} else {
+  @times_asked
+}
+
+pub live shown = @trails[..@count].map(trail => Stroke(game.drawing.room.plan, trail))
+
+pub live is_asked = @times_asked > 0
+
+pub fn ask() { @times_asked = min(@count + 1, @trails.size) }
+
+pub fn hide() { @times_asked = 0 }
+
+pub view HintButton() {
+  live are_all_shown = @count == @trails.size
+
+  <button class="ghost" on.click={run(if @are_all_shown { :hide_hints } else { :hint })}>
+    <Icon name={icons.book_open}/>
+    if @are_all_shown {
+      "Hide the hints"
+    } else if @is_asked {
+      "Show hint {@count + 1} of {@trails.size}"
+    } else {
+      "Peek at your master's notes"
+    }
+  </button>
+}

@@ -1,0 +1,32 @@
+import test_tabs { BrowserTab }
+import ./player { chalk_left, color_on, draw, open_game }
+
+with test_tabs
+
+fn shows_hint(tab: BrowserTab, x: Int, y: Int) -> Bool {
+  color = color_on(tab, "#chalk", x, y)
+  color.a > 0 and color.r > color.g > color.b
+}
+
+test "the first circle is shown until something is drawn" {
+  tab = open_game()
+  expect shows_hint(tab, 80, 35)
+  draw(tab, [(20, 30), (30, 30)])
+  expect not shows_hint(tab, 80, 35)
+}
+
+test "hints come one at a time, cost nothing, and stay in their room" {
+  tab = open_game()
+  tab.click("Library")
+  tab.click("Peek at your master's notes")
+  expect shows_hint(tab, 40, 52) and not shows_hint(tab, 114, 64)
+  tab.click("Show hint 2 of 3")
+  tab.click("Show hint 3 of 3")
+  expect shows_hint(tab, 114, 64) and chalk_left(tab) == "160.0 inches"
+  tab.click("Glasshouse")
+  tab.click("Peek at your master's notes")
+  tab.click("Show hint 2 of 2")
+  expect shows_hint(tab, 94, 50)
+  tab.click("Hide the hints")
+  expect not shows_hint(tab, 94, 50)
+}

@@ -1,0 +1,21 @@
+import ./level { plan_of }
+import ./rules/drawing { Drawing }
+import ./rules/night { minutes_on }
+
+// These times were also worked out by a separate program.
+table arrivals_in(level: Level) -> List<Int> {
+  :garret     => [479]
+  :scullery   => [403, 398]
+  :library    => [540, 444, 624]
+  :undercroft => [412, 391]
+  :glasshouse => [656, 490, 403]
+  :study      => [373, 386, 405, 670]
+}
+
+test "every room can be won with its own chalk, by following the hints" {
+  level = Level.all[each(0..Level.all.size)]
+  var drawing = Drawing(plan_of(level))
+  for trail in masters_trails(level) { drawing.draw(trail) }
+  expect drawing.lasts_until_dawn()
+  expect drawing.routes.map(minutes_on) == arrivals_in(level)
+}
