@@ -1,13 +1,15 @@
 // The player's hand: what it holds, where it is, and the stroke that it's in the middle of.
 import ./game
 import ./rules/drawing { Drawing, Refusal, Trial }
-import ./rules/grid { Cell }
+import ./rules/grid { Cell, columns, rows }
 import ./rules/stroke { Stroke, extend_trail, trail_through }
 import ./vigil
 
 pub type Tool = chalk | ruler | rag
 
 pub const rag_reach = 4
+
+const middle = Cell(columns / 2, rows / 2)
 
 pub var tool = Tool.chalk
 
@@ -71,6 +73,15 @@ pub fn lift() {
   if not @is_down { return }
   if @tool != :rag { game.draw(@trail) } else if @rag_index is some(index) { game.erase(index) }
   @trail = []
+}
+
+pub fn nudge(across: Int, down: Int) {
+  from = @place else middle
+  move_to(Cell((from.x + across).clamp(0, columns - 1), (from.y + down).clamp(0, rows - 1)))
+}
+
+pub fn press_or_lift() {
+  if @is_down { lift() } else { press(@place else middle) }
 }
 
 // Gives up the gesture, and changes nothing.

@@ -75,3 +75,25 @@ test "a second finger doesn't disturb a stroke, and an interrupted touch draws n
   tab.cancel_touch()
   expect chalk_left(tab) == "320.0 inches" and not shows_chalk(tab, 40, 50)
 }
+
+test "a stroke can be drawn and rubbed out with the keyboard alone" {
+  tab = open_game()
+  tab.focus(css(".stage"))
+  for key in ["left", "left", "left", "space", "down", "down"] { tab.press(key) }
+
+  // A mouse that's jogged meanwhile doesn't take the stroke over.
+  point_at(tab, 20, 20)
+  for key in ["shift+down", "space"] { tab.press(key) }
+  expect chalk_left(tab) == "308.0 inches" and shows_chalk(tab, 68, 69)
+  for key in ["e", "space", "space"] { tab.press(key) }
+  expect chalk_left(tab) == "320.0 inches"
+}
+
+test "tabbing away gives up a stroke that's half drawn" {
+  tab = open_game()
+  tab.focus(css(".stage"))
+  for key in ["left", "left", "left", "space", "up"] { tab.press(key) }
+  expect chalk_left(tab) == "313.0 inches"
+  tab.press("tab")
+  expect chalk_left(tab) == "320.0 inches"
+}

@@ -4,6 +4,7 @@ import ./game
 import ./hand
 import ./hints
 import ./paint/chalk { paint_hint, paint_marks }
+import ./paint/cursor { paint_cursor, paint_gauge }
 import ./paint/evening { paint_evening }
 import ./paint/night { paint_night }
 import ./paint/pen { Pen, clean_pen }
@@ -39,4 +40,14 @@ fn paint_frame(pen: Pen, seconds: F64) {
   }
 
   paint_evening(pen, hand.preview, seconds)
+  paint_hand(pen)
+}
+
+fn paint_hand(pen: Pen) {
+  place = hand.place else return
+  if hand.tool == :rag { return paint_cursor(pen, place, hand.rag_reach) }
+  paint_cursor(pen, place, 1)
+  if hand.is_down and game.drawing.room.plan.imps.max_by(imp => imp.breed.reach) is some(fattest) {
+    paint_gauge(pen, place, fattest.breed)
+  }
 }

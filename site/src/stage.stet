@@ -39,7 +39,7 @@ pub view Stage() {
   }
 
   fn move(event: PointerEvent) {
-    if @pointer is none or @pointer == event.id { hand.move_to(cell_under(event)) }
+    if @pointer == event.id or not hand.is_down { hand.move_to(cell_under(event)) }
   }
 
   fn release(event: PointerEvent, is_canceled: Bool = false) {
@@ -48,14 +48,23 @@ pub view Stage() {
     if is_canceled { hand.cancel() } else { hand.lift() }
   }
 
+  fn let_go() {
+    @pointer = none
+    hand.cancel()
+    hand.leave()
+  }
+
   <div
     class="stage"
     class.lit={vigil.phase == :evening}
-    role="img"
-    aria-label="The {game.level.title}'s floor"
+    role="application"
+    tabindex="0"
+    aria-label="The {game.level.title}'s floor. The arrow keys move your hand, and Space presses or lifts it."
     on.pointerdown={press(event)}
     on.pointermove={move(event)}
     on.pointerup={release(event)}
+    on.keydown={steer(event)}
+    on.blur={let_go()}
     on.pointerleave={hand.leave()}
     on.pointercancel={release(event, is_canceled: true)}
   >
@@ -63,6 +72,21 @@ pub view Stage() {
     <canvas id="chalk" width="1600" height="1200"></canvas>
     <canvas id="action" width="1280" height="960" on.mount={await animate(element)}></canvas>
   </div>
+}
+
+fn steer(event: KeyEvent) {
+  if event.ctrl or event.alt or event.meta { return }
+  step = if event.shift { 1 } else { 4 }
+  match event.key {
+    "ArrowLeft" => hand.nudge(-step, 0)
+    "ArrowRight" => hand.nudge(step, 0)
+    "ArrowUp" => hand.nudge(0, -step)
+    "ArrowDown" => hand.nudge(0, step)
+    " " | "Enter" => if not event.repeat { hand.press_or_lift() }
+    else => return
+  }
+
+  event.prevent_default()
 }
 
 fn cell_under(event: PointerEvent) -> Cell {
