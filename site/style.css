@@ -15,6 +15,7 @@
   --edge: #3b3352;
 
   color-scheme: dark;
+  background: #0e0b18;
 }
 
 /* The look's own surfaces take the night's colors. */
@@ -30,13 +31,13 @@
 
 body {
   min-height: 100dvh;
-  background: radial-gradient(120% 90% at 35% 0%, #221a38, #0e0b18) fixed;
+  background: radial-gradient(120% 90% at 35% 0%, #221a38, #0e0b18) no-repeat;
   color: var(--chalk);
 }
 
 .game {
   /* The room is as large as it can be while the whole game fits in the window. */
-  --stage-width: max(30rem, (100dvh - 8.25rem) * 4 / 3);
+  --stage-width: max(26rem, (100dvh - 8.25rem) * 4 / 3);
   --panel-width: 19.5rem;
 
   max-width: calc(var(--stage-width) + var(--panel-width) + 4rem);
@@ -76,6 +77,7 @@ h1 em { color: var(--candle); }
 }
 
 .notice {
+  position: relative;
   grid-area: notice;
   min-height: 4rem;
   margin: 0;
@@ -90,6 +92,7 @@ h1 em { color: var(--candle); }
 .notice.alarming { color: var(--alarm); }
 
 .panel {
+  position: relative;
   display: flex;
   flex-direction: column;
   grid-area: panel;
@@ -116,3 +119,22 @@ h1 em { color: var(--candle); }
 }
 
 .panel h2 span { color: var(--chalk); }
+
+.extras { display: flex; }
+
+dialog.help { width: 36rem; }
+dialog.help h2 { color: var(--candle); font-size: 1.5rem; font-weight: 400; outline: none; }
+dialog.help li + li { margin-top: 0.4rem; }
+
+/* On an upright phone, everything goes in one column, with the tools next to the room. */
+@media (max-width: 40rem), (max-width: 60rem) and (orientation: portrait) {
+  .game { padding: 0.5rem 0.4rem 1.5rem; }
+  .game > header { margin-bottom: 0.75rem; padding-inline: 0.4rem; }
+  h1 { font-size: 1.45rem; }
+  [role="tablist"] { order: 1; flex-wrap: wrap; justify-content: space-between; gap: 0 0.5rem; width: 100%; }
+  [role="tab"] { font-size: 0.9rem; }
+  .room { grid-template: "stage" "notice" "panel" / minmax(0, 1fr); }
+  .notice { min-height: 4.75rem; padding-top: 0.5rem; font-size: 1rem; }
+  .panel > [aria-label="Forecast"] { order: 1; }
+  .panel > button { order: 2; }
+}

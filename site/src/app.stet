@@ -5,6 +5,7 @@ import ./bedtime { Bedtime, NightClock, Verdict }
 import ./chalk_box { ChalkBox }
 import ./commands { run }
 import ./forecast { Forecast }
+import ./help { Help }
 import ./hints { HintButton }
 import ./notice { Notice }
 import ./rooms { Rooms }
@@ -21,6 +22,7 @@ view Page() {
     <header>
       <h1>"Chalk " <em>"until"</em> " Cockcrow"</h1>
       <Rooms/>
+      <div class="extras"><Help/></div>
     </header>
     <tabs.Panel id="rooms" class="room">
       <Stage/>

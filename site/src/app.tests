@@ -24,3 +24,24 @@ test "a piece of furniture is painted over just the cells that it takes up" {
     expect color_on(tab, "#scenery", x, y).r < 85
   }
 }
+
+test "the lesson opens and closes, and its keys don't reach the game" {
+  tab = open_game()
+  tab.click("How to play")
+  expect tab.has_text(css("dialog"), "and 3 inches more")
+  tab.press("b")
+  tab.click("Take up the chalk")
+  expect tab.count(css("dialog")) == 0 and tab.is_visible("Blow out the candle")
+}
+
+test "the busiest room fits a laptop, and a phone either way up" {
+  tab = open_game()
+  tab.click("Study")
+  tab.resize(1366, 700)
+  button = tab.bounding_box("Blow out the candle")
+  expect button.y + button.height <= 700.0
+  for (width, height) in [(360, 740), (844, 390)] {
+    tab.resize(width, height)
+    expect not tab.overflows_horizontally(css("html"))
+  }
+}

@@ -51,6 +51,9 @@ fn begin() {
   @phase = :night
   @minute = 0.0
   @ending = 0.0
+
+  // On a phone, the button may be a long way below the room.
+  Window.scroll_into_view("action")
 }
 
 fn finish() {
