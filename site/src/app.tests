@@ -10,7 +10,7 @@ test "each room has its own story, and its bed is painted where it stands" {
   expect tab.has_text(css(".notice"), "Your first night")
   expect color_on(tab, "#scenery", 73, 57) == sheet
   tab.click("Scullery")
-  expect tab.has_text(css(".notice"), "Needle slips between the barrels")
+  expect tab.has_text(css(".notice"), "Needle slips through cracks")
   expect color_on(tab, "#scenery", 73, 57) != sheet and color_on(tab, "#scenery", 129, 57) == sheet
 }
 

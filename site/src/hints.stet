@@ -5,16 +5,17 @@ import ./game
 import ./master { masters_trails }
 import ./rules/stroke { Stroke }
 
+const most_of_a_circle = 1300
+
 var times_asked = 0
 
 live trails = masters_trails(game.level)
 
 // The very first circle is shown unasked, so that a new player has somewhere to begin.
-live count = if game.level == :garret and game.drawing.strokes.is_empty() {
-  max(@times_asked, 1)
-} else {
-  @times_asked
-}
+pub live is_first_lesson =
+  game.level == :garret and game.drawing.strokes.sum(stroke => stroke.cost) < most_of_a_circle
+
+live count = if @is_first_lesson { max(@times_asked, 1) } else { @times_asked }
 
 pub live shown = @trails[..@count].map(trail => Stroke(game.drawing.room.plan, trail))
 

@@ -8,10 +8,11 @@ fn shows_hint(tab: BrowserTab, x: Int, y: Int) -> Bool {
   color.a > 0 and color.r > color.g > color.b
 }
 
-test "the first circle is shown until something is drawn" {
+test "the first circle is shown until most of it could have been traced" {
   tab = open_game()
-  expect shows_hint(tab, 80, 35)
   draw(tab, [(20, 30), (30, 30)])
+  expect shows_hint(tab, 80, 35)
+  draw(tab, [(10, 82), (140, 82)])
   expect not shows_hint(tab, 80, 35)
 }
 

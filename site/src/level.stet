@@ -28,8 +28,8 @@ pub table plan_of(level: Level) -> Plan {
 }
 
 pub table story_of(level: Level) -> Str {
-  :garret     => "Your first night. Drag to trace the circle, gap and all. Then join it to the furniture, so that Grub has to go the long way round."
-  :scullery   => "Needle slips between the barrels, and Lummox can't. But Lummox is twice as quick."
+  :garret     => "Now join your circle to the furniture, so that Grub has to go the long way round."
+  :scullery   => "Needle slips through cracks that stop Lummox, but Lummox is twice as quick."
   :library    => "The shelves are half a maze already. A few short strokes will finish the job."
   :undercroft => "There's little chalk, and only fat imps. To them, a few well-placed dots are as good as a wall."
   :glasshouse => "They come from three sides, and there's nothing to build on but flowerpots."

@@ -31,9 +31,9 @@ fn corners_in(level: Level) -> List<List<(Int, Int)>> {
 }
 
 fn open_circle() -> List<(Int, Int)> {
-  List.filled_by(34, step => {
-    angle = F64(60 + 10 * step).to_radians()
-    ((80.0 + 25.0 * angle.cos()).to_int_clamped(), (60.0 + 25.0 * angle.sin()).to_int_clamped())
+  List.filled_by(67, step => {
+    angle = F64(60 + 5 * step).to_radians()
+    ((80.0 + 24.8 * angle.cos()).to_int_clamped(), (60.0 + 24.8 * angle.sin()).to_int_clamped())
   })
 }
 

@@ -4,7 +4,7 @@ import ./rules/night { minutes_on }
 
 // These times were also worked out by a separate program.
 table arrivals_in(level: Level) -> List<Int> {
-  :garret     => [479]
+  :garret     => [478]
   :scullery   => [403, 398]
   :library    => [540, 444, 624]
   :undercroft => [412, 391]

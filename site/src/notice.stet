@@ -1,48 +1,40 @@
 // The line under the room, which says whatever matters most just now.
 import ./game
 import ./hand
+import ./hints
 import ./level { story_of }
 import ./vigil
 import ./words { explain, inches }
-import ./hints
 
-data Message { text: Text, is_warning: Bool = false }
+const first_lesson =
+  "Your first night. Drag to trace the circle, but leave its gap: a closed circle doesn't work."
 
-live message = most_pressing()
-
-fn most_pressing() -> Message {
-  if vigil.phase == :night {
-    return Message { text: "The candle is out. It's all up to the chalk now." }
-  }
-
-  if vigil.phase == :over {
-    return Message { text: "Their footprints show the way that they came." }
-  }
-
+fn current_warning() -> Text? {
   if hand.objection is some(:seals_out(imp)) {
-    return warning("This stroke would seal {imp.breed.title} out, so it will be refused.")
+    return "This stroke would seal {imp.breed.title} out, so it will be refused."
   }
 
-  if hand.stroke_under_rag is some(stroke) {
-    return Message {
-      text: "Rub out this stroke to get back {inches(stroke.cost)} inches of chalk.",
-    }
-  }
-
-  if not hand.is_down and game.refusal is some(refusal) { return warning(explain(refusal)) }
-  if hand.preview.lasts_until_dawn() {
-    return Message { text: "That will hold them. Blow out the candle!" }
-  }
-
-  if hints.is_asked {
-    return Message { text: "Your master would chalk the golden marks. Trace them, or do better." }
-  }
-
-  Message { text: story_of(game.level) }
+  has_moved_on = hand.is_down or hand.stroke_under_rag is not none or vigil.phase != :evening
+  if has_moved_on { none } else { game.refusal.map(explain) }
 }
 
-fn warning(text: Str) -> Message { Message { text, is_warning: true } }
+fn remark() -> Text {
+  if vigil.phase == :night { return "The candle is out. It's all up to the chalk now." }
+  if vigil.phase == :over { return "The footprints show the way that each imp came." }
+  if hand.stroke_under_rag is some(stroke) {
+    return "Rub out this stroke to get back {inches(stroke.cost)} inches of chalk."
+  }
+
+  if hand.preview.lasts_until_dawn() { return "That will hold them. Blow out the candle!" }
+  if hints.is_asked {
+    return "Your master would chalk the golden marks. Trace them, or do better."
+  }
+
+  if hints.is_first_lesson { first_lesson } else { story_of(game.level) }
+}
 
 pub view Notice() {
-  <p class="notice" class.alarming={@message.is_warning} role="status">{@message.text}</p>
+  live warning = current_warning()
+
+  <p class="notice" class.alarming={@warning is not none} role="status">{@warning else remark()}</p>
 }
