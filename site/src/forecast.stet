@@ -29,6 +29,7 @@ pub view Forecast() {
 view ImpRow(route: Route) {
   live breed = route.imp.breed
   live minutes = minutes_on(route)
+  live has_twin = game.drawing.room.plan.imps.count(imp => imp.breed == @breed) > 1
 
   <li class={@breed.name} class.early={@minutes < dawn}>
     <canvas
@@ -37,7 +38,12 @@ view ImpRow(route: Route) {
       aria-hidden="true"
       on.mount={paint_portrait(element, @breed)}
     ></canvas>
-    <span>{@breed.title} " " <small>"{@breed.width()} in. wide"</small></span>
+    <span>
+      {@breed.title} " "
+      <small>
+        "{@breed.width()} in. wide" if @has_twin { ", {route.imp.hole.nearest_edge().name}" }
+      </small>
+    </span>
     <span class="arrival">{clock_time(@minutes)}</span>
     <div class="track">
       <div style.width="{100.0 * F64(min(@minutes, dawn)) / F64(dawn)}%"></div>

@@ -40,3 +40,15 @@ test "each imp is painted at its hole, as wide as the rules say" {
   expect color_on(tab, "#action", 147, 34).a > 200 and color_on(tab, "#action", 151, 41).a < 100
   expect color_on(tab, "#action", 140, 8).a == 255
 }
+
+test "every imp has its own row, and two of a kind are told apart by their walls" {
+  tab = open_game()
+  tab.click("Study")
+  expect text_of(tab, "#score") == "47 of 360 minutes"
+  expect tab.texts(css(".panel li")) == [
+    "Needle 3 in. wide 3:22 am",
+    "Grub 5 in. wide, top 2:09 am",
+    "Lummox 9 in. wide 12:47 am",
+    "Grub 5 in. wide, bottom 1:00 am",
+  ]
+}

@@ -84,14 +84,15 @@ fn paint_stone(pen: Pen, x: F64, y: F64, across: F64, down: F64, shade: F64) {
 // The hole is an arch in whichever wall is nearest to where its imp starts.
 fn paint_mousehole(pen: Pen, start: Cell) {
   Point { x, y } = middle_of(start)
-  sills = [
-    (Point(x, thickness), 0.0),
-    (Point(width - thickness, y), pi / 2.0),
-    (Point(x, height - thickness), pi),
-    (Point(thickness, y), -pi / 2.0),
-  ]
-  (sill, angle) = sills.min_by(((at, _)) => (at.x - x).hypot(at.y - y)) else return
-  placed(pen, sill, angle, () => {
+  edge = start.nearest_edge()
+  sill = match edge {
+    :top => Point(x, thickness)
+    :right => Point(width - thickness, y)
+    :bottom => Point(x, height - thickness)
+    :left => Point(thickness, y)
+  }
+
+  placed(pen, sill, F64(Int(edge)) * pi / 2.0, () => {
     shape(pen, "#6b6078", "M-4.4 0 C-4.4 -5 4.4 -5 4.4 0 Z")
     shape(pen, "#060309", "M-3.7 0.1 C-3.7 -4.1 3.7 -4.1 3.7 0.1 Z")
   })

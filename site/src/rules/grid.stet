@@ -45,6 +45,18 @@ fn part_way(from: Int, to: Int, step: Int, steps: Int) -> Int {
   from + (2 * (to - from) * step + steps).floor_div(2 * steps)
 }
 
+// These go clockwise.
+pub type Edge = top | right | bottom | left
+
+pub fn Cell.nearest_edge(self) -> Edge {
+  (across, down) = (min(@x, columns - 1 - @x), min(@y, rows - 1 - @y))
+  if across < down {
+    return if across == @x { :left } else { :right }
+  }
+
+  if down == @y { :top } else { :bottom }
+}
+
 // A rectangle of cells.
 pub data Area { left: Column, top: Row, width: u8, height: u8 }
 

@@ -16,3 +16,5 @@ test "an area has its top left corner, and as many cells as its size says" {
   expect area.has(Cell(10, 20)) and area.has(Cell(12, 21))
   expect all_cells().count(cell => area.has(cell)) == 6
 }
+
+expect [Cell(20, 8), Cell(151, 16), Cell(120, 111), Cell(8, 104)].map(Cell.nearest_edge) == Edge.all
