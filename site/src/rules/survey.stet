@@ -93,26 +93,26 @@ fn Survey.spread(edit self, from: Cell, footing: Footing, bed: Area, edit wave: 
   claim every neighbor: Cell { is_settled(self, footing, from, neighbor) }
 
   if not @has_reached(from) { return }
+  here = @distance(from)
   for y in max(from.y - 1, 0)..min(from.y + 2, rows) {
     invariant is_sound(self, footing, bed) and only_improves(old self, self, old wave, wave)
-    invariant @distance(from) == (old self).distance(from)
+    invariant @distance(from) == here
     invariant every cell: Cell {
       if cell.y < y { is_settled(self, footing, from, cell) }
     }
 
     for x in max(from.x - 1, 0)..min(from.x + 2, columns) {
       invariant is_sound(self, footing, bed) and only_improves(old self, self, old wave, wave)
-      invariant @distance(from) == (old self).distance(from)
+      invariant @distance(from) == here
       invariant every cell: Cell {
         if cell.is_before(x, y) { is_settled(self, footing, from, cell) }
       }
 
-      neighbor = Cell(x, y)
-      if neighbor == from or not footing.has(neighbor) { continue }
-      distance = @distance(from) + i32(step_length(neighbor, from))
-      if @has_reached(neighbor) and @distance(neighbor) <= distance { continue }
-      @record(neighbor, distance, from)
-      wave.push(neighbor)
+      // Most neighbors are turned down. Naming the cell first would allocate one for each of them.
+      distance = here + i32(step_length(Cell(x, y), from))
+      if unreached < @distance(Cell(x, y)) <= distance or not footing.has(Cell(x, y)) { continue }
+      @record(Cell(x, y), distance, from)
+      wave.push(Cell(x, y))
     }
   }
 }
