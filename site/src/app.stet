@@ -9,6 +9,7 @@ import ./help { Help }
 import ./hints { HintButton }
 import ./notice { Notice }
 import ./rooms { Rooms }
+import ./sound { SoundSwitch }
 import ./stage { Stage }
 import ./vigil
 
@@ -22,7 +23,7 @@ view Page() {
     <header>
       <h1>"Chalk " <em>"until"</em> " Cockcrow"</h1>
       <Rooms/>
-      <div class="extras"><Help/></div>
+      <div class="extras"><SoundSwitch/><Help/></div>
     </header>
     <tabs.Panel id="rooms" class="room">
       <Stage/>

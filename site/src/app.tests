@@ -45,3 +45,18 @@ test "the busiest room fits a laptop, and a phone either way up" {
     expect not tab.overflows_horizontally(css("html"))
   }
 }
+
+test "the sound stays off once it's been turned off" {
+  tab = open_game()
+  expect tab.attribute("Sound", "aria-pressed") == "true"
+  tab.click("Sound")
+  tab.reload()
+  expect tab.attribute("Sound", "aria-pressed") == "false"
+}
+
+test "the page stands up to someone who presses things at random" {
+  set_time_limit(120s)
+  tab = open_game()
+  tab.set_frame_rate(1)
+  tab.run_random_steps(40)
+}

@@ -5,6 +5,7 @@ import ./progress
 import ./rules/drawing { Drawing, Refusal }
 import ./rules/grid { Cell }
 import ./rules/notation { read_drawing, write_drawing }
+import ./sound
 
 pub var level = progress.last_level
 pub var drawing = saved_drawing(progress.last_level)
@@ -40,7 +41,10 @@ pub fn enter(next: Level) {
 pub fn draw(trail: [Cell]) {
   match @drawing.trial(trail) {
     :allowed(next) => change_to(next)
-    :refused(refusal) => @refusal = refusal
+    :refused(refusal) => {
+      @refusal = refusal
+      sound.thud()
+    }
   }
 }
 

@@ -2,6 +2,7 @@
 import ./game
 import ./progress
 import ./rules/night { first_arrival, minutes_to_play }
+import ./sound
 
 pub type Phase = evening | night | over
 
@@ -60,6 +61,7 @@ fn finish() {
   @phase = :over
   @minute = minutes_to_play(game.drawing.routes)
   progress.keep_night(game.level, first_arrival(game.drawing.routes))
+  if game.drawing.lasts_until_dawn() { sound.crow() } else { sound.cackle() }
 }
 
 pub fn relight() { @phase = :evening }
