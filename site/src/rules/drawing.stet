@@ -90,13 +90,15 @@ pub fn Drawing.erase(edit self, index: Int) {
   marks = @strokes.flat_map(stroke => stroke.marks)
   passage = @room.passage(marks)
 
-  // The old routes are all still open, so erasing is never refused.
+  // The old routes are all still open, so the panic below is out of reach. No claim needs these
+  // steps, but they're the proof that erasing is never refused, so don't prune them.
   prove every mark in marks { marks_in(old @strokes).has(mark) }
   prove every route in @routes {
     is_way(route.imp, @room.solids + marks, @room.plan.bed, route.cells)
   }
 
   prove passage is :open(_)
+
   :open(routes) = passage else panic("less chalk can't seal an imp out")
   @routes = routes
 }

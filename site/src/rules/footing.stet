@@ -34,14 +34,7 @@ pub fn Footing.blocked_by(self, solids: [Cell]) -> Footing {
   claim result.breed == @breed and result.solids == @solids + solids
 
   var is_open = @is_open
-  for done, solid in solids {
-    invariant is_open.size == cell_count
-    invariant every cell: Cell {
-      is_open[cell.index()] == (@is_open[cell.index()] and fits(@breed, solids[..done], cell))
-    }
-
-    close_around(edit is_open, @breed, solid)
-  }
+  for solid in solids { close_around(edit is_open, @breed, solid) }
 
   Footing { breed: @breed, solids: proof_only(@solids + solids), is_open }
 }

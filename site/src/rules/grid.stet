@@ -74,8 +74,6 @@ pub fn Area.cells(self) -> List<Cell> {
 
   var cells = List<Cell>()
   for y in @top..min(@top + @height, rows) {
-    invariant every cell: Cell { cells.has(cell) == (@has(cell) and cell.y < y) }
-
     for x in @left..min(@left + @width, columns) {
       invariant every cell: Cell { cells.has(cell) == (@has(cell) and cell.is_before(x, y)) }
 

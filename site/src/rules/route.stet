@@ -62,8 +62,5 @@ proof fn no_way_is_shorter(
   claim 0 <= survey.distance(way[at]) <= length_of(way) - length_of(way[..at + 1])
   decreases way.size - at
 
-  if at + 1 < way.size {
-    no_way_is_shorter(survey, imp, footing, bed, way, at + 1)
-    prove is_settled(survey, footing, way[at + 1], way[at])
-  }
+  if at + 1 < way.size { no_way_is_shorter(survey, imp, footing, bed, way, at + 1) }
 }

@@ -13,11 +13,7 @@ pub fn Stroke.new(plan: Plan, trail: [Cell]) -> Stroke {
   claim result.cost == cost_of(plan, trail)
 
   var cost = 0
-  for at in 0..trail.size {
-    invariant cost == cost_of(plan, trail[..at])
-
-    cost += cost_at(plan, trail, at)
-  }
+  for at in 0..trail.size { cost += cost_at(plan, trail, at) }
 
   Stroke { trail, marks: trail.filter(cell => plan.is_bare(cell)), cost }
 }

@@ -49,16 +49,11 @@ pub fn Survey.new(footing: Footing, bed: Area) -> Survey {
   var wave = bed.cells().filter(cell => footing.has(cell))
   var survey = starting_at(wave)
   while not wave.is_empty() {
-    invariant is_sound(survey, footing, bed) and starts_at_bed(survey, footing, bed)
-    invariant every cell: Cell {
-      every neighbor: Cell {
-        is_settled(survey, footing, cell, neighbor) or wave.has(cell)
-      }
-    }
-
     var next_wave = List<Cell>()
     for done, from in wave {
       invariant is_sound(survey, footing, bed) and starts_at_bed(survey, footing, bed)
+
+      // Only a cell that's still waiting in a wave can have a short cut to offer.
       invariant every cell: Cell {
         every neighbor: Cell {
           is_settled(survey, footing, cell, neighbor)
@@ -96,13 +91,11 @@ fn Survey.spread(edit self, from: Cell, footing: Footing, bed: Area, edit wave: 
   here = @distance(from)
   for y in max(from.y - 1, 0)..min(from.y + 2, rows) {
     invariant is_sound(self, footing, bed) and only_improves(old self, self, old wave, wave)
-    invariant @distance(from) == here
     invariant every cell: Cell {
       if cell.y < y { is_settled(self, footing, from, cell) }
     }
 
     for x in max(from.x - 1, 0)..min(from.x + 2, columns) {
-      invariant is_sound(self, footing, bed) and only_improves(old self, self, old wave, wave)
       invariant @distance(from) == here
       invariant every cell: Cell {
         if cell.is_before(x, y) { is_settled(self, footing, from, cell) }
