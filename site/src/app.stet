@@ -16,10 +16,14 @@ import ./vigil
 view Page() {
   var listener = shortcuts.Listener()
 
-  <main
-    class="game dark"
-    on.keydown={if @listener.press(event, commands.keyed) is some(order) { run(order) }}
-  >
+  fn hear(event: KeyEvent) {
+    order = @listener.press(event, commands.keyed) else return
+
+    // A key that's held a moment too long would otherwise skip the night that it began.
+    if not (event.repeat and order == :go_on) { run(order) }
+  }
+
+  <main class="game dark" on.keydown={hear(event)}>
     <header>
       <h1>"Chalk " <em>"until"</em> " Cockcrow"</h1>
       <Rooms/>

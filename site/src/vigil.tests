@@ -67,3 +67,10 @@ test "leaving the room ends its night" {
   tab.click("Library")
   expect not tab.is_visible(css(".clock")) and tab.is_visible("Blow out the candle")
 }
+
+test "holding the key that blows out the candle doesn't skip the night" {
+  tab = open_game()
+  tab.key_down("b")
+  tab.key_repeat("b")
+  expect tab.is_visible("Skip to the end")
+}
