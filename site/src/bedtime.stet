@@ -2,6 +2,8 @@
 import icons { Icon }
 import ./commands { run }
 import ./game
+import ./level { Level }
+import ./progress
 import ./rules/night { clock_time, dawn }
 import ./vigil
 import ./words { verdict }
@@ -20,6 +22,9 @@ pub view Verdict() {
   <section class="verdict" class.won={game.drawing.lasts_until_dawn()} role="alert">
     <h3>{@headline}</h3>
     <p>{verdict(game.drawing.routes)}</p>
+    if game.drawing.lasts_until_dawn() and Level.all.all(level => progress.has_survived(level)) {
+      <p>"You've seen the dawn in every room. You're an apprentice no longer."</p>
+    }
   </section>
 }
 

@@ -43,7 +43,7 @@ test "a stroke stops where the chalk runs out" {
   draw(tab, [(10, 36), (150, 36)])
   draw(tab, [(10, 40), (150, 40)])
   draw(tab, [(10, 80), (150, 80)])
-  expect chalk_left(tab) == "0.0 inches"
+  expect chalk_left(tab) == "0.0 inches" and tab.has_text(css(".notice"), "all but gone")
   expect shows_chalk(tab, 41, 80) and not shows_chalk(tab, 43, 80)
   draw(tab, [(10, 90), (20, 90)])
   expect tab.has_text(css(".notice"), "too little chalk")

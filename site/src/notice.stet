@@ -3,6 +3,7 @@ import ./game
 import ./hand
 import ./hints
 import ./level { story_of }
+import ./rules/stroke { crumb }
 import ./vigil
 import ./words { explain, inches }
 
@@ -26,6 +27,7 @@ fn remark() -> Text {
   }
 
   if hand.preview.lasts_until_dawn() { return "That will hold them. Blow out the candle!" }
+  if hand.preview.chalk_left < crumb { return "Your chalk is all but gone. The rag gives it back." }
   if hints.is_asked {
     return "Your master would chalk the golden marks. Trace them, or do better."
   }

@@ -2,6 +2,7 @@
 import json { Json }
 import storage
 import ./level { Level }
+import ./rules/night { dawn }
 
 data Progress is Json {
   level: Level = :garret,
@@ -17,6 +18,8 @@ pub fn drawing_in(level: Level) -> Text { @saved.value.drawings.get(level) else 
 
 // The longest that the first imp has been kept from the bed, on a night that was played out.
 pub fn best_in(level: Level) -> Int? { @saved.value.best_arrivals.get(level) }
+
+pub fn has_survived(level: Level) -> Bool { best_in(level) is some(best) and best >= dawn }
 
 pub fn keep_level(level: Level) { @saved.change(it => it.level = level) }
 

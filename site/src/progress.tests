@@ -50,3 +50,17 @@ test "the game goes on when nothing can be saved" {
   draw(tab, [(110, 50), (110, 60)])
   expect chalk_left(tab) == "264.0 inches"
 }
+
+test "the apprenticeship ends with the last room that's survived, whichever that is" {
+  tab = open_game()
+  win_the_garret(tab)
+  for _ in 0..2 { tab.press("b") }
+  expect not tab.has_text(css(".verdict"), "apprentice no longer")
+
+  others = `["scullery",360],["library",400],["undercroft",361],["glasshouse",500],["study",360]`
+  tab.store(:local, "progress", `{"best_arrivals":[` + others + `]}`)
+  wait(200ms)
+  win_the_garret(tab)
+  for _ in 0..2 { tab.press("b") }
+  expect tab.has_text(css(".verdict"), "apprentice no longer") and tab.count(css(".sun")) == 6
+}

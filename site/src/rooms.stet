@@ -5,7 +5,6 @@ import ./commands { run }
 import ./game
 import ./level { Level }
 import ./progress
-import ./rules/night { dawn }
 
 pub view Rooms() {
   <tabs.Tabs
@@ -17,7 +16,7 @@ pub view Rooms() {
   >
     view label(level) {
       {level.title}
-      if progress.best_in(level) is some(best) and best >= dawn {
+      if progress.has_survived(level) {
         <span class="sun" role="img" aria-label="(survived)"><Icon name={icons.sun}/></span>
       }
     }
