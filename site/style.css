@@ -64,8 +64,11 @@ h1 {
 h1 em { color: var(--candle); }
 
 [role="tablist"] { max-width: 100%; margin: 0; border: 0; box-shadow: none; }
-[role="tab"] { font-size: 1rem; }
-.sun { display: inline-flex; color: var(--candle); }
+[role="tab"] { position: relative; height: 2.9rem; font-size: 1rem; }
+
+/* A sun sits over its room's name, so that earning one never makes the row wrap. */
+.sun { position: absolute; top: 0; left: calc(50% - 0.4rem); display: flex; color: var(--candle); }
+.sun svg { width: 0.8rem; height: 0.8rem; }
 
 .room {
   display: grid;
@@ -136,5 +139,5 @@ dialog.help li + li { margin-top: 0.4rem; }
   .room { grid-template: "stage" "notice" "panel" / minmax(0, 1fr); }
   .notice { min-height: 4.75rem; padding-top: 0.5rem; font-size: 1rem; }
   .panel > [aria-label="Forecast"] { order: 1; }
-  .panel > button { order: 2; }
+  .panel:not(:has(.verdict)) > button { order: 2; }
 }

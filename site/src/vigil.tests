@@ -16,7 +16,7 @@ test "with no chalk down, Grub walks straight to the bed, and gets there when th
   wait(3s)
   expect text_of(tab, ".clock") == "1:28 am" and shows_imp(tab, 70, 60)
   expect text_of(tab, ".verdict")
-    == "Pinched! Grub got to your toes at 1:28 am, 272 minutes short of dawn."
+    == "Pinched! Grub got to the bed at 1:28 am, 272 minutes short of dawn."
   expect not tab.is_visible("On to the Scullery")
 
   tab.click("Back to the drawing")
@@ -45,7 +45,7 @@ test "the verdict names the imp that came first" {
   tab.click("Scullery")
   tab.click("Blow out the candle")
   tab.click("Skip to the end")
-  expect tab.has_text(css(".verdict"), "Lummox got to your toes")
+  expect tab.has_text(css(".verdict"), "Lummox got to the bed")
 }
 
 test "nothing can be drawn in the dark, not even the end of a stroke" {

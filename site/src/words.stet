@@ -18,7 +18,7 @@ pub fn verdict(routes: [Route]) -> Text {
   arrival = first_arrival(routes)
   margin = (arrival - dawn).abs().with_noun("minute", "minutes")
   if arrival < dawn and routes.min_by(minutes_on) is some(first) {
-    return "{first.imp.breed.title} got to your toes at {clock_time(arrival)}, {margin} short of dawn."
+    return "{first.imp.breed.title} got to the bed at {clock_time(arrival)}, {margin} short of dawn."
   }
 
   "Your drawing used up all {dawn} minutes. The sun turned the imps to stone, with {margin} to spare."
