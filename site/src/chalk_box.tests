@@ -1,5 +1,5 @@
 import test_tabs
-import ./player { chalk_left, drag, draw, open_game, point_at, shows_chalk, text_of }
+import ./player { chalk_left, color_on, drag, draw, open_game, point_at, shows_chalk, text_of }
 
 with test_tabs
 
@@ -58,4 +58,14 @@ test "a shortcut in the middle of a stroke gives the stroke up" {
     tab.pointer_up()
     expect chalk_left(tab) == "320.0 inches"
   }
+}
+
+test "the rag turns a stroke gold, and takes that one and no other" {
+  tab = open_game()
+  for x in [20, 30, 40] { draw(tab, [(x, 30), (x, 40)]) }
+  tab.press("e")
+  point_at(tab, 31, 35)
+  expect color_on(tab, "#chalk", 30, 35).b < 150 and shows_chalk(tab, 20, 35)
+  draw(tab, [(31, 35)])
+  expect [20, 30, 40].map(x => color_on(tab, "#chalk", x, 35).a > 0) == [true, false, true]
 }

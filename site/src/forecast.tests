@@ -1,4 +1,4 @@
-import test_tabs { css }
+import test_tabs { BrowserTab, css, wait }
 import ./player { color_on, drag, draw, open_game, text_of }
 
 with test_tabs
@@ -36,7 +36,7 @@ test "a crack that turns Lummox aside doesn't slow Needle" {
 test "each imp is painted at its hole, as wide as the rules say" {
   tab = open_game()
   tab.click("Undercroft")
-  test_tabs.wait(1s)
+  wait(1s)
   expect color_on(tab, "#action", 147, 34).a > 200 and color_on(tab, "#action", 151, 41).a < 100
   expect color_on(tab, "#action", 140, 8).a == 255
 }
@@ -51,4 +51,22 @@ test "every imp has its own row, and two of a kind are told apart by their walls
     "Lummox 9 in. wide 12:47 am",
     "Grub 5 in. wide, bottom 1:00 am",
   ]
+}
+
+// The dots keep moving, so this looks along a stretch of the row.
+fn shows_dots(tab: BrowserTab, left: Int, y: Int) -> Bool {
+  for x in left..left + 7 {
+    if color_on(tab, "#action", x, y).a > 100 { return true }
+  }
+
+  false
+}
+
+test "the marching dots leave their old route before the stroke is let go" {
+  tab = open_game()
+  wait(300ms)
+  expect shows_dots(tab, 45, 60)
+  drag(tab, [(40, 30), (40, 80)])
+  wait(300ms)
+  expect not shows_dots(tab, 45, 60)
 }

@@ -97,3 +97,9 @@ test "tabbing away gives up a stroke that's half drawn" {
   tab.press("tab")
   expect chalk_left(tab) == "320.0 inches"
 }
+
+test "a stroke that crosses furniture only shows on either side of it" {
+  tab = open_game()
+  draw(tab, [(100, 26), (140, 26)])
+  expect [107, 118, 130].map(x => shows_chalk(tab, x, 26)) == [true, false, true]
+}
