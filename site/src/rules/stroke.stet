@@ -2,7 +2,7 @@
 import ./grid { Cell, line_after, step_length }
 import ./plan { Plan }
 
-// Putting the chalk down costs a crumb, so that a row of dots is no cheaper than a line.
+// Putting the chalk down costs a crumb, or a row of dots would always beat a line.
 pub const crumb = 30
 
 // `trail` has every cell that the hand passed over, and `marks` has those that took the chalk.
