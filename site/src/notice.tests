@@ -1,0 +1,58 @@
+import test_tabs { BrowserTab, css }
+import ./player { chalk_left, drag, draw, open_game, text_of }
+
+with test_tabs
+
+fn open_room(title: Str) -> BrowserTab {
+  tab = open_game()
+  tab.click(title)
+  tab
+}
+
+// The warning and the refusal both name this imp, and the chalk and the forecast stay as they were.
+fn expect_refusal(tab: BrowserTab, places: [(Int, Int)], name: Str, gap: Int) {
+  before = (chalk_left(tab), text_of(tab, "#score"), text_of(tab, ".panel li"))
+  drag(tab, places)
+  expect text_of(tab, ".notice") == "This stroke would seal {name} out, so it will be refused."
+  tab.pointer_up()
+  expect text_of(tab, ".notice")
+    == "Refused: that would seal {name} out. Leave a gap {gap} inches wide. No chalk was spent."
+  expect (chalk_left(tab), text_of(tab, "#score"), text_of(tab, ".panel li")) == before
+}
+
+test "a ring in the Study is refused for Lummox, until it has the gap that was asked for" {
+  tab = open_room("Study")
+  ring: List<(Int, Int)> = [(90, 50), (90, 38), (122, 38), (122, 78), (90, 78)]
+  expect_refusal(tab, ring + [(90, 50)], "Lummox", 9)
+  expect chalk_left(tab) == "320.0 inches"
+  expect tab.texts(css(".panel li")).map(row => Text(row.cut(' ').0))
+    == ["Needle", "Grub", "Lummox", "Grub"]
+  expect_refusal(tab, ring + [(90, 54)], "Lummox", 9)
+  draw(tab, ring + [(90, 60)])
+  expect chalk_left(tab) == "185.4 inches"
+}
+
+test "a wall across the Scullery is refused for Lummox, until it has the gap that was asked for" {
+  tab = open_room("Scullery")
+  expect_refusal(tab, [(110, 2), (110, 118)], "Lummox", 9)
+  draw(tab, [(110, 2), (110, 106)])
+  expect chalk_left(tab) == "114.0 inches" and text_of(tab, "#score") == "156 of 360 minutes"
+}
+
+test "a ring in the Glasshouse is refused for Grub, until it has the gap that was asked for" {
+  tab = open_room("Glasshouse")
+  ring: List<(Int, Int)> = [(64, 56), (64, 40), (96, 40), (96, 80), (64, 80)]
+  expect_refusal(tab, ring + [(64, 56)], "Grub", 5)
+  draw(tab, ring + [(64, 62)])
+  expect chalk_left(tab) == "101.4 inches"
+}
+
+test "an imp that still has a way in isn't named, however fat it is" {
+  tab = open_room("Study")
+  expect_refusal(tab, [(80, 10), (80, 118)], "Grub", 5)
+  expect_refusal(tab, [(2, 94), (18, 94), (18, 118)], "Needle", 3)
+}
+
+test "the widest imp is named when a thinner one is listed after it" {
+  expect_refusal(open_room("Library"), [(2, 66), (158, 66)], "Grub", 5)
+}
