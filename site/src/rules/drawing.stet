@@ -52,7 +52,9 @@ pub fn Drawing.draw(edit self, trail: [Cell]) {
   // A stroke is only refused for a reason that's true.
   claim if fails Refusal.leaves_no_mark { marks.is_empty() }
   claim if fails Refusal.too_little_chalk { cost > @chalk_left }
-  claim if fails Refusal.seals_out(imp) { @room.seals_out(marks_in(@strokes) + marks, imp) }
+  claim if fails Refusal.seals_out(imp) {
+    @room.is_widest_sealed_out(marks_in(@strokes) + marks, imp)
+  }
 
   stroke = Stroke(@room.plan, trail)
   if stroke.marks.is_empty() { fail Refusal.leaves_no_mark }
@@ -73,6 +75,10 @@ pub fn Drawing.stroke_along(self, trail: [Cell]) -> Stroke {
 
 // What would come of drawing along this trail for as long as the chalk lasts.
 pub fn Drawing.trial(self, trail: [Cell]) -> Trial {
+  claim if result is :refused(:seals_out(imp)) {
+    @room.is_widest_sealed_out(marks_in(@strokes) + @stroke_along(trail).marks, imp)
+  }
+
   stroke = @stroke_along(trail)
   if stroke.marks.is_empty() and stroke.trail != trail { return :refused(:too_little_chalk) }
   var next = self

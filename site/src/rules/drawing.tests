@@ -1,3 +1,4 @@
+import ./imp { Breed }
 import ./samples { closet, lummox, needle }
 import ./stroke { trail_through }
 
@@ -26,6 +27,15 @@ test "the stroke that would close the last gap is the one that's refused" {
   drawing.draw(upright(80, 4, 60))
   expect drawing.draw(upright(80, 61, 115)) fails Refusal.seals_out(needle)
   expect drawing.strokes.size == 1
+}
+
+test "a wall with the gap that its refusal asked for is drawn, whichever imps there are" {
+  breeds = [each(0..3), each(0..3), each(0..3)].map(index => Breed.all[index])
+  imps = List.filled_by(3, i => Imp { breed: breeds[i], hole: Cell(10, 40 + 20 * i) })
+  var drawing = Drawing(Plan { ..closet, imps })
+  :refused(:seals_out(named)) =
+    drawing.trial(upright(80, 4, 115)) else panic("nobody is sealed out")
+  expect drawing.draw(upright(80, 4, 115 - named.breed.width())) succeeds
 }
 
 test "a dot at the mouth of a mousehole is refused" {

@@ -35,15 +35,22 @@ pub spec fn Room.has_routes(self, marks: [Cell], routes: [Route]) -> Bool {
   }
 }
 
-pub spec fn Room.seals_out(self, marks: [Cell], imp: Imp) -> Bool {
+spec fn Room.seals_out(self, marks: [Cell], imp: Imp) -> Bool {
   @plan.imps.has(imp) and is_sealed_out(imp, @solids + marks, @plan.bed)
+}
+
+// These marks seal this imp out, and none that's wider.
+pub spec fn Room.is_widest_sealed_out(self, marks: [Cell], imp: Imp) -> Bool {
+  @seals_out(marks, imp) and every other in @plan.imps {
+    if @seals_out(marks, other) { other.breed.width() <= imp.breed.width() }
+  }
 }
 
 // How the imps would get to the bed, if these cells were marked with chalk.
 pub fn Room.passage(self, marks: [Cell]) -> Passage {
   claim match result {
     :open(routes) => @has_routes(marks, routes)
-    :sealed_to(imp) => @seals_out(marks, imp)
+    :sealed_to(imp) => @is_widest_sealed_out(marks, imp)
   }
 
   var routes = List<Route>()
