@@ -10,7 +10,7 @@ fn lengths(drawing: Drawing) -> List<Int> { drawing.routes.map(route => route.le
 
 test "a wall across the room is refused, and costs nothing" {
   var drawing = Drawing(closet)
-  expect drawing.draw(upright(80, 4, 115)) fails Refusal.seals_out(needle)
+  expect drawing.draw(upright(80, 4, 115)) fails Refusal.seals_out(lummox)
   expect drawing.strokes.is_empty() and drawing.chalk_left == 1500
   expect lengths(drawing) == [900, 800]
 }
@@ -25,7 +25,7 @@ test "a wall that joins the furniture has to leave a gap for the fattest imp" {
 test "the stroke that would close the last gap is the one that's refused" {
   var drawing = Drawing(closet)
   drawing.draw(upright(80, 4, 60))
-  expect drawing.draw(upright(80, 61, 115)) fails Refusal.seals_out(needle)
+  expect drawing.draw(upright(80, 61, 115)) fails Refusal.seals_out(lummox)
   expect drawing.strokes.size == 1
 }
 

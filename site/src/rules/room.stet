@@ -53,12 +53,15 @@ pub fn Room.passage(self, marks: [Cell]) -> Passage {
     :sealed_to(imp) => @is_widest_sealed_out(marks, imp)
   }
 
-  var routes = List<Route>()
+  var routes = List<Route>(), widest_sealed: Imp? = none
   for i, imp in @plan.imps {
-    route =
-      shortest_route(imp, @footings[i].blocked_by(marks), @plan.bed) else return :sealed_to(imp)
-    routes.push(route)
+    // Once an imp is sealed out, only a wider one can change the answer.
+    if widest_sealed is some(sealed) and imp.breed.width() <= sealed.breed.width() { continue }
+    match shortest_route(imp, @footings[i].blocked_by(marks), @plan.bed) {
+      some(route) => routes.push(route)
+      none => widest_sealed = imp
+    }
   }
 
-  :open(routes)
+  if widest_sealed is some(imp) { :sealed_to(imp) } else { :open(routes) }
 }
