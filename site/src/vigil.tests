@@ -48,6 +48,19 @@ test "the verdict names the imp that came first" {
   expect tab.has_text(css(".verdict"), "Lummox got to the bed")
 }
 
+test "the verdict names the imp that came first, even if another was due in the same minute" {
+  tab = open_game()
+  tab.click("Study")
+
+  // Lummox now takes 60.8 minutes, and the bottom Grub still takes 60.
+  draw(tab, [(132, 28), (132, 46)])
+  expect tab.texts(css(".arrival"))[2..] == ["1:00 am", "1:00 am"]
+  tab.click("Blow out the candle")
+  tab.click("Skip to the end")
+  expect text_of(tab, ".verdict")
+    == "Pinched! Grub got to the bed at 1:00 am, 300 minutes short of dawn."
+}
+
 test "nothing can be drawn in the dark, not even the end of a stroke" {
   tab = open_game()
   drag(tab, [(40, 40), (40, 80)])
