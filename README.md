@@ -24,6 +24,7 @@ SPEC.md leaves the rest open, and this is what was decided.
 - A stroke costs its length on bare floor and 3 inches more, so that a row of dots saves little against the thinnest imp. It stops where the chalk runs out, and leaves no mark on furniture or the bed. The rag takes a whole stroke at a time.
 - A refusal names the widest imp that the stroke would seal out, and asks for a gap of that imp's width. The warning while the stroke is held names the same imp.
 - The score is the whole minutes until the first imp arrives, up to the night's 360. An imp that arrives on the stroke of six is too late. A room's best also counts the minutes to spare, and is set when a night is watched or skipped to its end.
+- A lost night's verdict names the imp that got there first, even if another was due in the same minute.
 - Undo starts afresh in each room. It also does if another tab draws in the same room, since this one then takes that drawing.
 
 ## What's proved

@@ -1,6 +1,6 @@
 // What the page says about the game.
 import ./rules/drawing { Refusal }
-import ./rules/night { clock_time, dawn, first_arrival, minutes_on }
+import ./rules/night { clock_time, dawn, exact_minutes_on, first_arrival }
 import ./rules/route { Route }
 
 // The page calls a cell an inch.
@@ -17,7 +17,7 @@ pub fn explain(refusal: Refusal) -> Text {
 pub fn verdict(routes: [Route]) -> Text {
   arrival = first_arrival(routes)
   margin = (arrival - dawn).abs().with_noun("minute", "minutes")
-  if arrival < dawn and routes.min_by(minutes_on) is some(first) {
+  if arrival < dawn and routes.min_by(exact_minutes_on) is some(first) {
     return "{first.imp.breed.title} got to the bed at {clock_time(arrival)}, {margin} short of dawn."
   }
 

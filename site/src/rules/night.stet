@@ -7,6 +7,8 @@ pub const dawn = 360
 // How many whole minutes the imp takes to reach the bed.
 pub fn minutes_on(route: Route) -> Int { route.length.floor_div(route.imp.breed.pace) }
 
+pub fn exact_minutes_on(route: Route) -> F64 { F64(route.length) / F64(route.imp.breed.pace) }
+
 // How long the quickest imp takes, which may be longer than the night.
 pub fn first_arrival(routes: [Route]) -> Int {
   claim routes.is_empty() or any route in routes { result == minutes_on(route) }
@@ -29,9 +31,7 @@ pub fn score(routes: [Route]) -> Int {
 // The night is over at dawn, or at the very moment when an imp gets to the bed.
 pub fn minutes_to_play(routes: [Route]) -> F64 {
   var minutes = F64(dawn)
-  for route in routes {
-    minutes = min(minutes, F64(route.length) / F64(route.imp.breed.pace))
-  }
+  for route in routes { minutes = min(minutes, exact_minutes_on(route)) }
 
   minutes
 }
