@@ -75,8 +75,21 @@ pub fn Drawing.stroke_along(self, trail: [Cell]) -> Stroke {
 
 // What would come of drawing along this trail for as long as the chalk lasts.
 pub fn Drawing.trial(self, trail: [Cell]) -> Trial {
-  claim if result is :refused(:seals_out(imp)) {
-    @room.is_widest_sealed_out(marks_in(@strokes) + @stroke_along(trail).marks, imp)
+  spec plan = @room.plan
+  spec part = affordable_part(plan, trail, @chalk_left)
+  claim if result is :allowed(next) {
+    next.room == @room
+      and next.strokes == @strokes + [Stroke(plan, part)]
+      and next.chalk_left == @chalk_left - cost_of(plan, part)
+  }
+
+  // Each refusal has a reason that's true, so any other stroke is allowed.
+  claim if result is :refused(refusal) {
+    match refusal {
+      :leaves_no_mark => marks_of(plan, trail).is_empty()
+      :too_little_chalk => cost_of(plan, trail) > @chalk_left and marks_of(plan, part).is_empty()
+      :seals_out(imp) => @room.is_widest_sealed_out(marks_in(@strokes) + marks_of(plan, part), imp)
+    }
   }
 
   stroke = @stroke_along(trail)

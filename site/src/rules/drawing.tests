@@ -82,3 +82,15 @@ test "a trial stops where the chalk runs out, and then no more can be drawn" {
   expect drawing.strokes[0].marks == upright(80, 50, 60) and drawing.chalk_left == 5
   expect drawing.trial(upright(30, 50, 90)) is :refused(:too_little_chalk)
 }
+
+test "a trial blames the chalk only if that ran out before the floor was marked" {
+  drawing = Drawing(Plan { ..closet, chalk: 35 })
+  expect drawing.trial(upright(105, 52, 69)) is :refused(:leaves_no_mark)
+  expect drawing.trial(upright(105, 52, 70)) is :refused(:too_little_chalk)
+}
+
+test "a wall that would seal the room is allowed if the chalk runs out in time to leave a gap" {
+  across = upright(80, 4, 115)
+  expect Drawing(Plan { ..closet, chalk: 1059 }).trial(across) is :allowed(_)
+  expect Drawing(Plan { ..closet, chalk: 1060 }).trial(across) is :refused(:seals_out(_))
+}

@@ -39,6 +39,11 @@ fn cost_at(plan: Plan, trail: [Cell], at: Int) -> Int {
 
 // The part of a trail that's drawn before the chalk runs out.
 pub fn affordable_part(plan: Plan, trail: [Cell], chalk: Int) -> List<Cell> {
+  claim result.is_prefix_of(trail) and (result.is_empty() or cost_of(plan, result) <= chalk)
+
+  // It stops no sooner than it has to.
+  claim every size in result.size + 1..=trail.size { cost_of(plan, trail[..size]) > chalk }
+
   var left = chalk
   for at in 0..trail.size {
     left -= cost_at(plan, trail, at)
