@@ -105,12 +105,15 @@ pub fn Drawing.erase(edit self, index: Int) {
   claim @chalk_left == old @chalk_left + (old @strokes)[index].cost
   claim @room == old @room and @strokes == (old @strokes)[..index] + (old @strokes)[index + 1..]
 
+  // Erasing is never refused.
+  claim never panics
+  claim never fails
+
   @chalk_left += @strokes.remove(index).cost
   marks = @strokes.flat_map(stroke => stroke.marks)
   passage = @room.passage(marks)
 
-  // The old routes are all still open, so the panic below is out of reach. No claim needs these
-  // steps, but they're the proof that erasing is never refused, so don't prune them.
+  // The old routes are all still open, so the panic below is out of reach.
   prove every mark in marks { marks_in(old @strokes).has(mark) }
   prove every route in @routes {
     is_way(route.imp, @room.solids + marks, @room.plan.bed, route.cells)

@@ -1,13 +1,17 @@
 // How far each cell is from the bed, for an imp of one width. The distances spread out from the
 // bed in waves, and a cell joins the next wave whenever a shorter way is found for it.
 import ./footing { Footing }
-import ./grid { Area, Cell, cell_count, columns, rows, step_length }
+import ./grid { Area, Cell, cell_count, columns, diagonal_step, rows, step_length }
 
 const unreached = -1
 
 // For each cell that has been reached, how far it has to go and which cell comes next.
-pub data Survey { distances: List<i32>, next_cells: List<Cell> }
+pub type Survey { distances: List<i32>, next_cells: List<Cell> }
   where distances.size == cell_count and next_cells.size == cell_count
+  // No distance has more steps than there are cells that have been reached, so none overflows.
+  claim every distance in @distances { distance <= diagonal_step * count_reached(@distances) }
+
+spec fn count_reached(distances: [i32]) -> Int { distances.count(distance => distance > unreached) }
 
 pub fn Survey.has_reached(self, cell: Cell) -> Bool { @distance(cell) > unreached }
 
@@ -111,6 +115,8 @@ fn Survey.spread(edit self, from: Cell, footing: Footing, bed: Area, edit wave: 
 }
 
 fn Survey.record(edit self, cell: Cell, distance: i32, next: Cell) {
+  proved require 0 <= distance <= @distance(next) + diagonal_step
+  proved require distance <= @distance(cell) or not @has_reached(cell)
   claim @distance(cell) == distance and @next(cell) == next
   claim every other: Cell {
     if other != cell {
