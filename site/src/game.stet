@@ -3,8 +3,8 @@ import extra/undo { History }
 import ./level { Level, plan_of }
 import ./progress
 import ./rules/drawing { Drawing, Refusal }
-import ./rules/grid { Cell }
 import ./rules/notation { read_drawing, write_drawing }
+import ./rules/trail { Trail }
 import ./sound
 
 pub var level = progress.last_level
@@ -38,7 +38,7 @@ pub fn enter(next: Level) {
   progress.keep_level(next)
 }
 
-pub fn draw(trail: [Cell]) {
+pub fn draw(trail: Trail) {
   match @drawing.trial(trail) {
     :allowed(next) => change_to(next)
     :refused(refusal) => {

@@ -2,7 +2,8 @@
 import ./game
 import ./rules/drawing { Drawing, Refusal, Trial }
 import ./rules/grid { Cell, columns, rows }
-import ./rules/stroke { Stroke, extend_trail, trail_through }
+import ./rules/stroke { Stroke }
+import ./rules/trail { Trail, trail_through }
 import ./vigil
 
 pub type Tool = chalk | ruler | rag
@@ -17,9 +18,9 @@ pub var tool = Tool.chalk
 pub var place: Cell? = none
 
 // Where the hand has been since it went down. It's empty while the hand is up.
-pub var trail: List<Cell> = []
+pub var trail = Trail()
 
-pub live is_down = not @trail.is_empty()
+pub live is_down = not @trail.cells.is_empty()
 
 live trial: Trial? = if @is_down and @tool != :rag { game.drawing.trial(@trail) } else { none }
 
@@ -32,7 +33,7 @@ pub live objection: Refusal? = if @trial is some(:refused(refusal)) { refusal } 
 // The rag takes one stroke at a time: the one that it's over, or the last that it was rubbed
 // across.
 live rag_index: Int? = if @tool == :rag and vigil.phase == :evening and @place is some(place) {
-  last_stroke_near(game.drawing, @trail + [place])
+  last_stroke_near(game.drawing, @trail.cells + [place])
 } else {
   none
 }
@@ -55,24 +56,20 @@ pub fn pick_up(next: Tool) {
 pub fn press(cell: Cell) {
   if vigil.phase != :evening { return }
   @place = cell
-  @trail = [cell]
+  @trail = Trail.at(cell)
 }
 
 pub fn move_to(cell: Cell) {
   if @place == cell { return }
   @place = cell
-  start = @trail.first() else return
-  if @tool == :ruler {
-    @trail = trail_through([start, cell])
-  } else {
-    extend_trail(edit @trail, cell)
-  }
+  start = @trail.cells.first() else return
+  if @tool == :ruler { @trail = trail_through([start, cell]) } else { @trail.extend(cell) }
 }
 
 pub fn lift() {
   if not @is_down { return }
   if @tool != :rag { game.draw(@trail) } else if @rag_index is some(index) { game.erase(index) }
-  @trail = []
+  @trail = Trail()
 }
 
 pub fn nudge(across: Int, down: Int) {
@@ -85,7 +82,7 @@ pub fn press_or_lift() {
 }
 
 // Gives up the gesture, and changes nothing.
-pub fn cancel() { @trail = [] }
+pub fn cancel() { @trail = Trail() }
 
 pub fn leave() {
   if not @is_down { @place = none }

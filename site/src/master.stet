@@ -1,9 +1,9 @@
 // How the apprentice's master would chalk each room. These are the game's hints.
 import ./level { Level }
 import ./rules/grid { Cell }
-import ./rules/stroke { trail_through }
+import ./rules/trail { Trail, trail_through }
 
-pub fn masters_trails(level: Level) -> List<List<Cell>> {
+pub fn masters_trails(level: Level) -> List<Trail> {
   corners_in(level).map(corners => trail_through(corners.map(((x, y)) => Cell(x, y))))
 }
 

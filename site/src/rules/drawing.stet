@@ -6,6 +6,7 @@ import ./plan { Plan }
 import ./room { Room }
 import ./route { Route }
 import ./stroke { Stroke, affordable_part, cost_of, marks_of }
+import ./trail { Trail }
 import ./way { is_way }
 
 pub type Refusal = leaves_no_mark | too_little_chalk | seals_out(Imp)
@@ -42,9 +43,9 @@ pub fn Drawing.new(plan: Plan) -> Drawing {
 }
 
 // Adds a stroke along the trail, or fails with a Refusal and changes nothing.
-pub fn Drawing.draw(edit self, trail: [Cell]) {
-  spec marks = marks_of(old @room.plan, trail)
-  spec cost = cost_of(old @room.plan, trail)
+pub fn Drawing.draw(edit self, trail: Trail) {
+  spec marks = marks_of(old @room.plan, trail.cells)
+  spec cost = cost_of(old @room.plan, trail.cells)
   claim if fails { identical(self, old self) }
   claim if succeeds { @room == old @room and @chalk_left == old @chalk_left - cost }
   claim if succeeds { @strokes == old @strokes + [Stroke(@room.plan, trail)] }
@@ -69,26 +70,28 @@ pub fn Drawing.draw(edit self, trail: [Cell]) {
 }
 
 // The stroke that a hand makes along this trail, which stops where the chalk runs out.
-pub fn Drawing.stroke_along(self, trail: [Cell]) -> Stroke {
+pub fn Drawing.stroke_along(self, trail: Trail) -> Stroke {
   Stroke(@room.plan, affordable_part(@room.plan, trail, @chalk_left))
 }
 
 // What would come of drawing along this trail for as long as the chalk lasts.
-pub fn Drawing.trial(self, trail: [Cell]) -> Trial {
+pub fn Drawing.trial(self, trail: Trail) -> Trial {
   spec plan = @room.plan
   spec part = affordable_part(plan, trail, @chalk_left)
   claim if result is :allowed(next) {
     next.room == @room
       and next.strokes == @strokes + [Stroke(plan, part)]
-      and next.chalk_left == @chalk_left - cost_of(plan, part)
+      and next.chalk_left == @chalk_left - cost_of(plan, part.cells)
   }
 
   // Each refusal has a reason that's true, so any other stroke is allowed.
   claim if result is :refused(refusal) {
     match refusal {
-      :leaves_no_mark => marks_of(plan, trail).is_empty()
-      :too_little_chalk => cost_of(plan, trail) > @chalk_left and marks_of(plan, part).is_empty()
-      :seals_out(imp) => @room.is_widest_sealed_out(marks_in(@strokes) + marks_of(plan, part), imp)
+      :leaves_no_mark => marks_of(plan, trail.cells).is_empty()
+      :too_little_chalk =>
+        cost_of(plan, trail.cells) > @chalk_left and marks_of(plan, part.cells).is_empty()
+      :seals_out(imp) =>
+        @room.is_widest_sealed_out(marks_in(@strokes) + marks_of(plan, part.cells), imp)
     }
   }
 

@@ -1,8 +1,8 @@
 import ./imp { Breed }
 import ./samples { closet, lummox, needle }
-import ./stroke { trail_through }
+import ./trail { trail_through }
 
-fn upright(x: Int, top: Int, bottom: Int) -> List<Cell> {
+fn upright(x: Int, top: Int, bottom: Int) -> Trail {
   trail_through([Cell(x, top), Cell(x, bottom)])
 }
 
@@ -40,12 +40,12 @@ test "a wall with the gap that its refusal asked for is drawn, whichever imps th
 
 test "a dot at the mouth of a mousehole is refused" {
   var drawing = Drawing(closet)
-  expect drawing.draw([needle.hole]) fails Refusal.seals_out(needle)
+  expect drawing.draw(Trail.at(needle.hole)) fails Refusal.seals_out(needle)
 }
 
 test "a stroke has to mark the floor" {
   var drawing = Drawing(closet)
-  expect drawing.draw([]) fails Refusal.leaves_no_mark
+  expect drawing.draw(Trail()) fails Refusal.leaves_no_mark
   expect drawing.draw(upright(105, 52, 60)) fails Refusal.leaves_no_mark
 }
 
@@ -79,7 +79,7 @@ test "the rag finds the nearest stroke that's within its reach" {
 test "a trial stops where the chalk runs out, and then no more can be drawn" {
   :allowed(drawing) =
     Drawing(Plan { ..closet, chalk: 135 }).trial(upright(80, 50, 90)) else panic("refused")
-  expect drawing.strokes[0].marks == upright(80, 50, 60) and drawing.chalk_left == 5
+  expect drawing.strokes[0].marks == upright(80, 50, 60).cells and drawing.chalk_left == 5
   expect drawing.trial(upright(30, 50, 90)) is :refused(:too_little_chalk)
 }
 

@@ -26,15 +26,32 @@ pub fn Cell.is_next_to(self, other: Cell) -> Bool {
   self != other and -1 <= @x - other.x <= 1 and -1 <= @y - other.y <= 1
 }
 
+pub fn Cell.is_within_a_step_of(self, other: Cell) -> Bool { self == other or @is_next_to(other) }
+
 pub fn step_length(from: Cell, to: Cell) -> Int {
   if from.x == to.x or from.y == to.y { straight_step } else { diagonal_step }
 }
 
 // The cells of a straight line, leaving out `from` so that lines can be joined end to end.
 pub fn line_after(from: Cell, to: Cell) -> List<Cell> {
+  claim every i, cell in result {
+    cell.is_within_a_step_of(if i == 0 { from } else { result[i - 1] })
+  }
+
+  claim (result.last() else from) == to
+
   steps = max((to.x - from.x).abs(), (to.y - from.y).abs())
   var cells = List<Cell>()
-  for step in 1..=steps {
+  for step in 1..steps + 1 {
+    spec last = cells.last() else from
+
+    invariant if steps > 0 {
+      last.x == part_way(from.x, to.x, step - 1, steps)
+        and last.y == part_way(from.y, to.y, step - 1, steps)
+    }
+
+    proof moves_by_one_at_most(from.x, to.x, step, steps)
+    proof moves_by_one_at_most(from.y, to.y, step, steps)
     cells.push(Cell(part_way(from.x, to.x, step, steps), part_way(from.y, to.y, step, steps)))
   }
 
@@ -43,6 +60,11 @@ pub fn line_after(from: Cell, to: Cell) -> List<Cell> {
 
 fn part_way(from: Int, to: Int, step: Int, steps: Int) -> Int {
   from + (2 * (to - from) * step + steps).floor_div(2 * steps)
+}
+
+proof fn moves_by_one_at_most(from: Column, to: Column, step: Int, steps: Column) {
+  require 1 <= step <= steps and (to - from).abs() <= steps
+  claim -1 <= part_way(from, to, step, steps) - part_way(from, to, step - 1, steps) <= 1
 }
 
 // These go clockwise.

@@ -3,9 +3,10 @@
 import ./drawing { Drawing }
 import ./grid { Cell, Column, Row }
 import ./plan { Plan }
+import ./trail { Trail }
 
 pub fn write_drawing(drawing: Drawing) -> Text {
-  drawing.strokes.map(stroke => write_trail(stroke.trail)).join(" ")
+  drawing.strokes.map(stroke => write_trail(stroke.trail.cells)).join(" ")
 }
 
 // The text may have been changed by anyone, so each stroke is drawn afresh under the rules. One
@@ -29,14 +30,14 @@ fn write_trail(trail: [Cell]) -> Text {
   text
 }
 
-fn read_trail(word: Str) -> List<Cell>? {
+fn read_trail(word: Str) -> Trail? {
   [x, y, steps] = word.split(',').list() else return none
   var cell = try cell_at(try x.to_int(), try y.to_int())
-  var trail: List<Cell> = [cell]
+  var trail = Trail.at(cell)
   for step in steps.bytes {
     key = try "123456789".find(step)
     cell = try cell_at(cell.x + key % 3 - 1, cell.y + key / 3 - 1)
-    trail.push(cell)
+    trail.step_to(cell)
   }
 
   trail

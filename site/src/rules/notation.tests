@@ -1,11 +1,11 @@
 import ./samples { closet }
-import ./stroke { trail_through }
+import ./trail { trail_through }
 
 expect write_trail([Cell(40, 60), Cell(41, 60), Cell(42, 60), Cell(43, 61)]) == "40,60,669"
 
 test "a trail reads back as it was written" (first: Cell, corners: List<Cell>) {
   trail = trail_through([first] + corners)
-  expect read_trail(write_trail(trail)) == trail
+  expect read_trail(write_trail(trail.cells)) == trail
 }
 
 test "a word that's garbled, or that leaves the grid, isn't a trail" {

@@ -4,7 +4,7 @@ import random
 import ./grid { Area }
 import ./imp { Breed }
 import ./samples { closet }
-import ./stroke { trail_through }
+import ./trail { trail_through }
 
 // Whether the imp can stand on each cell, by x and then y.
 fn plain_footing(imp: Imp, solids: [Cell]) -> List<List<Bool>> {
@@ -47,7 +47,8 @@ const gap_sizes = [2, 3, 4, 5, 8, 9, 9, 10, 12, 16, 20, 24]
 fn random_walls(seed: Int) -> List<Cell> {
   var rng = random.new(seed), marks = List<Cell>()
   for left in [28, 58, 80] {
-    var wall = trail_through([Cell(left + rng.below(16), 0), Cell(left + rng.below(16), 119)])
+    ends = [Cell(left + rng.below(16), 0), Cell(left + rng.below(16), 119)]
+    var wall = trail_through(ends).cells
     gap = 35 + rng.below(60)
     wall.remove_range(gap, gap + gap_sizes[rng.below(gap_sizes.size)])
     marks.append(wall)

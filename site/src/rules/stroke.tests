@@ -1,4 +1,5 @@
 import ./samples { closet }
+import ./trail { trail_through }
 
 fn stroke_through(corners: [Cell]) -> Stroke { Stroke(closet, trail_through(corners)) }
 
@@ -15,22 +16,10 @@ test "passing over furniture or the bed leaves no mark and costs nothing" {
   expect stroke_through([Cell(99, 60), Cell(110, 60)]).cost == 40
 }
 
-test "a slow or shaky hand pays no more than a quick one" {
-  stairs = [Cell(30, 80), Cell(31, 80), Cell(31, 81), Cell(32, 81), Cell(32, 82)]
-  expect trail_through(stairs) == [Cell(30, 80), Cell(31, 81), Cell(32, 82)]
-  shaky = [Cell(30, 80), Cell(31, 80), Cell(30, 80), Cell(31, 80), Cell(32, 80)]
-  expect trail_through(shaky) == [Cell(30, 80), Cell(31, 80), Cell(32, 80)]
-}
-
-test "a trail has no holes, and keeps both its ends" (corners: List<Cell>) {
-  trail = trail_through(corners)
-  expect trail.first() == corners.first() and trail.last() == corners.last()
-  for i in 1..trail.size { expect trail[i].is_next_to(trail[i - 1]) }
-}
-
 test "the chalk runs out at the last cell that it can pay for" (from: Cell, to: Cell, chalk: u8) {
   trail = trail_through([from, to])
   part = affordable_part(closet, trail, chalk)
-  expect part == trail[..part.size] and Stroke(closet, part).cost <= chalk
-  if part.size < trail.size { expect Stroke(closet, trail[..part.size + 1]).cost > chalk }
+  size = part.cells.size
+  expect part.cells == trail.cells[..size] and Stroke(closet, part).cost <= chalk
+  if size < trail.cells.size { expect Stroke(closet, trail.cut_to(size + 1)).cost > chalk }
 }
