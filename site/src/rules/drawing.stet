@@ -24,6 +24,10 @@ pub type Drawing {
   // All of the room's chalk is either in the hand or on the floor.
   claim @chalk_left + @strokes.sum(stroke => stroke.cost) == @room.plan.chalk
   claim @chalk_left >= 0 and every stroke in @strokes { stroke.cost > 0 }
+  // Each stroke has the marks and the cost that its trail gives it in this room.
+  claim every stroke in @strokes {
+    stroke.is_made_in(@room.plan) and not stroke.marks.is_empty()
+  }
 
 spec fn marks_in(strokes: [Stroke]) -> [Cell] { strokes.flat_map(stroke => stroke.marks) }
 
@@ -42,10 +46,18 @@ pub fn Drawing.new(plan: Plan) -> Drawing {
   Drawing { room: Frozen.of(room), strokes: [], chalk_left: plan.chalk, routes }
 }
 
+// None of the three refusals applies to this stroke.
+pub spec fn Drawing.allows(self, stroke: Stroke) -> Bool {
+  not stroke.marks.is_empty()
+    and stroke.cost <= @chalk_left
+    and every imp in @room.plan.imps { not @room.seals_out(marks_in(@strokes) + stroke.marks, imp) }
+}
+
 // Adds a stroke along the trail, or fails with a Refusal and changes nothing.
 pub fn Drawing.draw(edit self, trail: Trail) {
   spec marks = marks_of(old @room.plan, trail.cells)
   spec cost = cost_of(old @room.plan, trail.cells)
+  claim succeeds == old @allows(Stroke(@room.plan, trail))
   claim if fails { identical(self, old self) }
   claim if succeeds { @room == old @room and @chalk_left == old @chalk_left - cost }
   claim if succeeds { @strokes == old @strokes + [Stroke(@room.plan, trail)] }
@@ -155,4 +167,31 @@ pub proof fn no_imp_trespasses(drawing: Drawing, route: Route, place: Cell, cell
 pub proof fn chalk_is_never_made_or_lost(drawing: Drawing) {
   claim drawing.chalk_left <= drawing.room.plan.chalk
   claim drawing.strokes.is_empty() == (drawing.chalk_left == drawing.room.plan.chalk)
+}
+
+// However a drawing was made, it can be made again by drawing its strokes in order.
+pub proof fn next_stroke_is_allowed(whole: Drawing, part: Drawing) {
+  require part.room.plan == whole.room.plan
+  require part.strokes.is_prefix_of(whole.strokes) and part.strokes.size < whole.strokes.size
+  claim part.allows(whole.strokes[part.strokes.size])
+
+  marks = marks_in(part.strokes) + whole.strokes[part.strokes.size].marks
+  prove every mark in marks { marks_in(whole.strokes).has(mark) }
+  prove every i, imp in whole.room.plan.imps {
+    is_way(imp, part.room.solids + marks, part.room.plan.bed, whole.routes[i].cells)
+  }
+}
+
+// The chalk that's left and the imps' times don't depend on what was rubbed out along the way.
+pub proof fn strokes_settle_the_rest(one: Drawing, other: Drawing) {
+  require one.room.plan == other.room.plan and one.strokes == other.strokes
+  claim one.chalk_left == other.chalk_left
+  claim every i, route in one.routes { other.routes[i].length == route.length }
+
+  (marks, bed) = (marks_in(one.strokes), one.room.plan.bed)
+  prove every route in one.routes {
+    is_way(route.imp, other.room.solids + marks, bed, route.cells)
+  }
+
+  prove every route in other.routes { is_way(route.imp, one.room.solids + marks, bed, route.cells) }
 }

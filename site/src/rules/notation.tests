@@ -1,11 +1,11 @@
 import ./samples { closet }
 import ./trail { trail_through }
 
-expect write_trail([Cell(40, 60), Cell(41, 60), Cell(42, 60), Cell(43, 61)]) == "40,60,669"
+expect write_trail(trail_through([Cell(40, 60), Cell(42, 60), Cell(43, 61)])) == "40,60,669"
 
 test "a trail reads back as it was written" (first: Cell, corners: List<Cell>) {
   trail = trail_through([first] + corners)
-  expect read_trail(write_trail(trail.cells)) == trail
+  expect read_trail(write_trail(trail)) == trail
 }
 
 test "a word that's garbled, or that leaves the grid, isn't a trail" {
@@ -17,4 +17,17 @@ test "saved text can't get round the rules" {
   too_long = "10,100,{"64".repeat(100)}"
   drawing = read_drawing(closet, "{sealing} nonsense {too_long} 30,80,66")
   expect write_drawing(drawing) == "30,80,66" and drawing.chalk_left == 1450
+}
+
+test "a drawing reads back after its first stroke is rubbed out and the rest of its chalk is spent" {
+  var drawing = Drawing(Plan { ..closet, chalk: 300 })
+  drawing.draw(trail_through([Cell(80, 50), Cell(80, 70)]))
+  drawing.draw(Trail.at(Cell(40, 60)))
+  drawing.erase(0)
+  drawing.draw(trail_through([Cell(90, 72), Cell(90, 48)]))
+  expect write_drawing(drawing) == "40,60, 90,72,{"2".repeat(24)}"
+
+  again = read_drawing(drawing.room.plan, write_drawing(drawing))
+  expect again.strokes == drawing.strokes and again.routes == drawing.routes
+  expect again.chalk_left == 0
 }

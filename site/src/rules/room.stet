@@ -35,7 +35,7 @@ pub spec fn Room.has_routes(self, marks: [Cell], routes: [Route]) -> Bool {
   }
 }
 
-spec fn Room.seals_out(self, marks: [Cell], imp: Imp) -> Bool {
+pub spec fn Room.seals_out(self, marks: [Cell], imp: Imp) -> Bool {
   @plan.imps.has(imp) and is_sealed_out(imp, @solids + marks, @plan.bed)
 }
 

@@ -19,6 +19,10 @@ pub fn Stroke.new(plan: Plan, trail: Trail) -> Stroke {
   Stroke { trail, marks: trail.cells.filter(cell => plan.is_bare(cell)), cost }
 }
 
+pub spec fn Stroke.is_made_in(self, plan: Plan) -> Bool {
+  @marks == marks_of(plan, @trail.cells) and @cost == cost_of(plan, @trail.cells)
+}
+
 pub spec fn marks_of(plan: Plan, trail: [Cell]) -> [Cell] {
   trail.filter(cell => plan.is_bare(cell))
 }
