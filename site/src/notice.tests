@@ -21,6 +21,7 @@ fn expect_refusal(tab: BrowserTab, places: [(Int, Int)], name: Str, gap: Int) {
 }
 
 test "a ring in the Study is refused for Lummox, until it has the gap that was asked for" {
+  set_time_limit(120s)
   tab = open_room("Study")
   ring: List<(Int, Int)> = [(90, 50), (90, 38), (122, 38), (122, 78), (90, 78)]
   expect_refusal(tab, ring + [(90, 50)], "Lummox", 9)
