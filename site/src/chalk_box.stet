@@ -22,10 +22,10 @@ pub view ChalkBox() {
       <ToolButton tool={:rag} data-tip="Rub out a stroke" data-tip-keys="E">
         <Icon name={icons.eraser}/>"Rag"
       </ToolButton>
-      <button class="ghost" disabled={not game.history.can_undo()} on.click={run(:undo)}>
+      <button class="ghost" disabled={not game.visit.history.can_undo()} on.click={run(:undo)}>
         <Icon name={icons.undo_2}/>"Undo"
       </button>
-      <button class="ghost" disabled={not game.history.can_redo()} on.click={run(:redo)}>
+      <button class="ghost" disabled={not game.visit.history.can_redo()} on.click={run(:redo)}>
         <Icon name={icons.redo_2}/>"Redo"
       </button>
       <button

@@ -1,77 +1,66 @@
 // The room that's being played, and the drawing on its floor.
-import extra/undo { History }
 import ./level { Level, plan_of }
 import ./progress
-import ./rules/drawing { Drawing, Refusal }
+import ./rules/floor { Floor }
 import ./rules/notation { read_drawing, write_drawing }
 import ./rules/trail { Trail }
+import ./rules/visit { Visit }
 import ./sound
 
-pub var level = progress.last_level
-pub var drawing = saved_drawing(progress.last_level)
-pub var history = History<Drawing>.new(max_steps: 200)
+pub var visit = visit_to(progress.last_level)
 
-// Why the latest stroke was refused, if it was.
-pub var refusal: Refusal? = none
+pub live level = @visit.floor.level
+pub live drawing = @visit.floor.drawing
 
 live saved_text = progress.drawing_in(@level)
+
+// Whatever has been drawn, rubbed out, undone or redone has been saved.
+tested claim if @visit.history.can_undo() or @visit.history.can_redo() {
+  @saved_text == write_drawing(@drawing)
+}
 
 // If another tab draws in this room, this one follows it, so that neither undoes the other's work.
 task follow_other_tabs {
   restart on @saved_text
 
-  if @saved_text != write_drawing(@drawing) { load() }
+  if @saved_text != write_drawing(@drawing) { @visit = visit_to(@level) }
 }
 
-fn saved_drawing(room: Level) -> Drawing { read_drawing(plan_of(room), progress.drawing_in(room)) }
+fn visit_to(room: Level) -> Visit {
+  claim result.floor.level == room
+  claim not result.history.can_undo() and not result.history.can_redo()
+  claim before read_drawing(_, text) { progress.drawing_in(room) returned text }
 
-fn load() {
-  @drawing = saved_drawing(@level)
-  @history.clear()
-  @refusal = none
+  Visit(Floor(room, read_drawing(plan_of(room), progress.drawing_in(room))))
 }
 
 pub fn enter(next: Level) {
   if next == @level { return }
-  @level = next
-  load()
+  @visit = visit_to(next)
   progress.keep_level(next)
 }
 
 pub fn draw(trail: Trail) {
-  match @drawing.trial(trail) {
-    :allowed(next) => change_to(next)
-    :refused(refusal) => {
-      @refusal = refusal
-      sound.thud()
-    }
-  }
+  @visit.draw(trail)
+  if @visit.refusal is none { save() } else { sound.thud() }
 }
 
 pub fn erase(index: Int) {
-  var next = @drawing
-  next.erase(index)
-  change_to(next)
+  @visit.erase(index)
+  save()
 }
 
 pub fn sweep() {
-  if not @drawing.strokes.is_empty() { change_to(Drawing(plan_of(@level))) }
+  @visit.sweep()
+  save()
 }
 
 pub fn step_back() {
-  if @history.undo(edit @drawing) { after_change() }
+  if @visit.undo() { save() }
 }
 
 pub fn step_forward() {
-  if @history.redo(edit @drawing) { after_change() }
+  if @visit.redo() { save() }
 }
 
-fn change_to(take next: Drawing) {
-  @history.record(replace(edit @drawing, next))
-  after_change()
-}
-
-fn after_change() {
-  @refusal = none
-  progress.keep_drawing(@level, write_drawing(@drawing))
-}
+fn save() { progress.keep_drawing(@level, write_drawing(@drawing)) }

@@ -16,7 +16,7 @@ fn current_warning() -> Text? {
   }
 
   has_moved_on = hand.is_down or hand.stroke_under_rag is not none or vigil.phase != :evening
-  if has_moved_on { none } else { game.refusal.map(explain) }
+  if has_moved_on { none } else { game.visit.refusal.map(explain) }
 }
 
 fn remark() -> Text {

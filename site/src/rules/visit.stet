@@ -1,0 +1,119 @@
+// A stay in one room, and all that the player can do to its floor.
+import extra/undo { History }
+import ../level { plan_of }
+import ./drawing { Drawing, Refusal }
+import ./floor { Floor }
+import ./trail { Trail }
+
+const max_undo_steps = 200
+
+pub type Visit {
+  pub readonly floor: Floor,
+  pub readonly history: History<Floor>,
+
+  // Why the latest stroke was refused, if it was.
+  pub readonly refusal: Refusal?,
+}
+  claim @history.max_steps == max_undo_steps
+
+pub fn Visit.new(take floor: Floor) -> Visit {
+  claim result.floor == floor and result.refusal is none
+  claim not result.history.can_undo() and not result.history.can_redo()
+
+  Visit { floor, history: History.new(max_steps: max_undo_steps), refusal: none }
+}
+
+// The floor that Undo would bring back.
+spec fn Visit.floor_behind(self) -> Floor? {
+  var history = @history, floor = @floor
+  has_moved = history.undo(edit floor)
+  if has_moved { floor } else { none }
+}
+
+// The floor that Redo would bring back.
+spec fn Visit.floor_ahead(self) -> Floor? {
+  var history = @history, floor = @floor
+  has_moved = history.redo(edit floor)
+  if has_moved { floor } else { none }
+}
+
+// A change stays in the room, can be undone in one step, and leaves nothing to redo.
+spec fn Visit.is_one_change_after(self, earlier: Visit) -> Bool {
+  @floor.level == earlier.floor.level
+    and @floor_behind() == earlier.floor
+    and @floor_ahead() is none
+    and @refusal is none
+}
+
+pub fn Visit.draw(edit self, trail: Trail) {
+  claim match old @floor.drawing.trial(trail) {
+    :allowed(next) => @floor.drawing == next and @is_one_change_after(old self)
+    :refused(refusal) => identical(self, Visit { ..old self, refusal })
+  }
+
+  match @floor.drawing.trial(trail) {
+    :allowed(next) => @change_to(next)
+    :refused(refusal) => @refusal = refusal
+  }
+}
+
+pub fn Visit.erase(edit self, index: Int) {
+  spec was = old @floor.drawing
+  require 0 <= index < @floor.drawing.strokes.size
+  claim @floor.drawing.strokes == was.strokes.without(index)
+  claim @floor.drawing.chalk_left == was.chalk_left + was.strokes[index].cost
+  claim @is_one_change_after(old self)
+
+  var next = @floor.drawing
+  next.erase(index)
+  @change_to(next)
+}
+
+pub fn Visit.sweep(edit self) {
+  claim @floor.drawing.strokes.is_empty()
+  claim @floor.drawing.chalk_left == plan_of(@floor.level).chalk
+  claim if old @floor.drawing.strokes.is_empty() {
+    identical(self, old self)
+  } else {
+    @is_one_change_after(old self)
+  }
+
+  if not @floor.drawing.strokes.is_empty() { @change_to(Drawing(plan_of(@floor.level))) }
+}
+
+// Returns false if there's nothing to undo.
+pub fn Visit.undo(edit self) -> Bool {
+  claim result == (old @floor_behind() is not none)
+  claim if result {
+    old @floor_behind() == @floor and @floor_ahead() == old @floor and @refusal is none
+  } else {
+    identical(self, old self)
+  }
+
+  if not @history.undo(edit @floor) { return false }
+  @refusal = none
+  true
+}
+
+// Returns false if there's nothing to redo.
+pub fn Visit.redo(edit self) -> Bool {
+  claim result == (old @floor_ahead() is not none)
+  claim if result {
+    old @floor_ahead() == @floor and @floor_behind() == old @floor and @refusal is none
+  } else {
+    identical(self, old self)
+  }
+
+  if not @history.redo(edit @floor) { return false }
+  @refusal = none
+  true
+}
+
+fn Visit.change_to(edit self, take next: Drawing) {
+  proved require next.room.plan == plan_of(@floor.level)
+  claim @floor.drawing == next and @is_one_change_after(old self)
+
+  floor = Floor(@floor.level, next)
+  @history.record(replace(edit @floor, floor))
+  @refusal = none
+}
