@@ -8,10 +8,23 @@ import ./forecast { Forecast }
 import ./help { Help }
 import ./hints { HintButton }
 import ./notice { Notice }
+import ./progress
 import ./rooms { Rooms }
 import ./sound { SoundSwitch }
 import ./stage { Stage }
 import ./vigil
+
+// Progress is only saved by these three, each of which calls one of the Ledger's methods. So no
+// handler can go round the Ledger's claims.
+claim never uses Storage.set except [
+  progress.keep_level,
+  progress.keep_floor,
+  progress.keep_night,
+  SoundSwitch,
+]
+
+// A best is only set by the end of a night.
+claim never uses progress.keep_night except [vigil.finish]
 
 view Page() {
   var listener = shortcuts.Listener()

@@ -22,7 +22,8 @@ pub view Verdict() {
   <section class="verdict" class.won={game.drawing.lasts_until_dawn()} role="alert">
     <h3>{@headline}</h3>
     <p>{verdict(game.drawing.routes)}</p>
-    if game.drawing.lasts_until_dawn() and Level.all.all(level => progress.has_survived(level)) {
+    if game.drawing.lasts_until_dawn()
+        and Level.all.all(level => progress.ledger.has_survived(level)) {
       <p>"You've seen the dawn in every room. You're an apprentice no longer."</p>
     }
   </section>

@@ -16,7 +16,9 @@ pub view Forecast() {
   <section aria-label="Forecast" class.holds={@minutes == dawn}>
     <h2>
       "Night used up "
-      if progress.best_in(game.level) is some(best) { <span id="best">{best_night(best)}</span> }
+      if progress.ledger.best_in(game.level) is some(best) {
+        <span id="best">{best_night(best)}</span>
+      }
     </h2>
     <p id="score"><strong>{@minutes}</strong> " of {dawn} minutes"</p>
     <ul aria-label="When each imp reaches the bed">

@@ -7,12 +7,12 @@ import ./rules/trail { Trail }
 import ./rules/visit { Visit }
 import ./sound
 
-pub var visit = visit_to(progress.last_level)
+pub var visit = visit_to(progress.ledger.level)
 
 pub live level = @visit.floor.level
 pub live drawing = @visit.floor.drawing
 
-live saved_text = progress.drawing_in(@level)
+live saved_text = progress.ledger.text_in(@level)
 
 // Whatever has been drawn, rubbed out, undone or redone has been saved.
 tested claim if @visit.history.can_undo() or @visit.history.can_redo() {
@@ -27,11 +27,10 @@ task follow_other_tabs {
 }
 
 fn visit_to(room: Level) -> Visit {
-  claim result.floor.level == room
+  claim result.floor.level == room and result.floor == progress.ledger.floor_in(room)
   claim not result.history.can_undo() and not result.history.can_redo()
-  claim before read_drawing(_, text) { progress.drawing_in(room) returned text }
 
-  Visit(Floor(room, read_drawing(plan_of(room), progress.drawing_in(room))))
+  Visit(progress.ledger.floor_in(room))
 }
 
 pub fn enter(next: Level) {
@@ -63,4 +62,4 @@ pub fn step_forward() {
   if @visit.redo() { save() }
 }
 
-fn save() { progress.keep_drawing(@level, write_drawing(@drawing)) }
+fn save() { progress.keep_floor(@visit.floor) }

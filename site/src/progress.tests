@@ -1,5 +1,5 @@
 import test_tabs { BrowserTab, css, wait }
-import ./player { chalk_left, draw, open_game, shows_chalk, text_of, win_the_garret }
+import ./player { chalk_left, drag, draw, open_game, shows_chalk, text_of, win_the_garret }
 
 with test_tabs
 
@@ -63,4 +63,60 @@ test "the apprenticeship ends with the last room that's survived, whichever that
   win_the_garret(tab)
   for _ in 0..2 { tab.press("b") }
   expect tab.has_text(css(".verdict"), "apprentice no longer") and tab.count(css(".sun")) == 6
+}
+
+test "what an earlier version of the page saved is still read" {
+  tab = open_game()
+  drawings = `"drawings":[["garret","40,40,888"],["library","60,70,6666666666 60,76,"]]`
+  tab.store(
+    :local,
+    "progress",
+    `{"level":"library",` + drawings + `,"best_arrivals":[["library",400]]}`,
+  )
+  tab.reload()
+  expect chalk_left(tab) == "144.0 inches" and text_of(tab, "#best") == "Best: 360 + 40"
+  tab.click("Garret")
+  expect chalk_left(tab) == "314.0 inches" and tab.count(css("#best")) == 0
+}
+
+test "a night that's given up sets no best, and one that's watched to its end does" {
+  tab = open_game()
+  for key in ["b", "escape", "b"] { tab.press(key) }
+  tab.click("Study")
+  wait(5s)
+  expect tab.count(css("#best")) == 0
+  tab.press("b")
+  wait(3s)
+  expect text_of(tab, "#best") == "Best: 47"
+  tab.click("Garret")
+  expect tab.count(css("#best")) == 0
+}
+
+test "two tabs in different rooms keep each other's drawings and bests" {
+  (first, second) = (open_game(), open_game())
+  second.click("Study")
+  drag(first, [(40, 30), (40, 80)])
+  draw(second, [(132, 28), (132, 46)])
+  first.pointer_up()
+  for tab in [first, second] { tab.press("b") }
+  wait(6s)
+  first.reload()
+  expect shows_chalk(first, 132, 40) and text_of(first, "#best") == "Best: 60"
+  first.click("Garret")
+  expect chalk_left(first) == "267.0 inches" and text_of(first, "#best") == "Best: 107"
+}
+
+test "rubbing out, sweeping and redoing each last through a reload" {
+  tab = open_game()
+  for x in [20, 30, 40] { draw(tab, [(x, 30), (x, 40)]) }
+  for button in ["Undo", "Redo"] { tab.click(button) }
+  tab.reload()
+  expect chalk_left(tab) == "281.0 inches"
+  tab.click("Rag")
+  draw(tab, [(30, 35)])
+  tab.reload()
+  expect chalk_left(tab) == "294.0 inches"
+  tab.click("Sweep")
+  tab.reload()
+  expect chalk_left(tab) == "320.0 inches"
 }

@@ -16,7 +16,7 @@ pub view Rooms() {
   >
     view label(level) {
       {level.title}
-      if progress.has_survived(level) {
+      if progress.ledger.has_survived(level) {
         <span class="sun" role="img" aria-label="(survived)"><Icon name={icons.sun}/></span>
       }
     }

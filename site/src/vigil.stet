@@ -60,7 +60,7 @@ fn begin() {
 fn finish() {
   @phase = :over
   @minute = minutes_to_play(game.drawing.routes)
-  progress.keep_night(game.level, first_arrival(game.drawing.routes))
+  progress.keep_night(game.visit.floor)
   if game.drawing.lasts_until_dawn() { sound.crow() } else { sound.cackle() }
 }
 
