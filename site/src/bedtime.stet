@@ -4,7 +4,7 @@ import ./commands { run }
 import ./game
 import ./level { Level }
 import ./progress
-import ./rules/night { clock_time, dawn }
+import ./rules/night { clock_time }
 import ./vigil
 import ./words { verdict }
 
@@ -15,7 +15,7 @@ live headline: Text = if game.drawing.lasts_until_dawn() {
 }
 
 pub view NightClock() {
-  <p class="clock" role="timer">{clock_time(vigil.minute.floor().to_int_clamped(0, dawn))}</p>
+  <p class="clock" role="timer">{clock_time(vigil.tonight.minute())}</p>
 }
 
 pub view Verdict() {

@@ -1,8 +1,7 @@
 // The room that's being played, and the drawing on its floor.
-import ./level { Level, plan_of }
+import ./level { Level }
 import ./progress
-import ./rules/floor { Floor }
-import ./rules/notation { read_drawing, write_drawing }
+import ./rules/notation { write_drawing }
 import ./rules/trail { Trail }
 import ./rules/visit { Visit }
 import ./sound

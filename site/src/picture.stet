@@ -35,9 +35,7 @@ pub fn animate(canvas: HTMLCanvasElement) {
 
 // `seconds` only drives the fidgeting, so it can stand still for someone who'd rather it did.
 fn paint_frame(pen: Pen, seconds: F64) {
-  if vigil.phase != :evening {
-    return paint_night(pen, game.drawing, vigil.minute, vigil.ending)
-  }
+  if vigil.phase != :evening { return paint_night(pen, vigil.tonight, vigil.ending) }
 
   paint_evening(pen, hand.preview, seconds)
   paint_hand(pen)

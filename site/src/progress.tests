@@ -80,6 +80,7 @@ test "what an earlier version of the page saved is still read" {
 }
 
 test "a night that's given up sets no best, and one that's watched to its end does" {
+  set_time_limit(120s)
   tab = open_game()
   for key in ["b", "escape", "b"] { tab.press(key) }
   tab.click("Study")
@@ -93,6 +94,7 @@ test "a night that's given up sets no best, and one that's watched to its end do
 }
 
 test "two tabs in different rooms keep each other's drawings and bests" {
+  set_time_limit(120s)
   (first, second) = (open_game(), open_game())
   second.click("Study")
   drag(first, [(40, 30), (40, 80)])

@@ -1,7 +1,8 @@
 // The night, as it's played out once the candle is blown.
 import ./game
 import ./progress
-import ./rules/night { first_arrival, minutes_to_play }
+import ./rules/night { dawn }
+import ./rules/playback { Playback, ticks_a_minute }
 import ./sound
 
 pub type Phase = evening | night | over
@@ -9,7 +10,14 @@ pub type Phase = evening | night | over
 const minutes_a_second = 24.0
 
 pub var phase = Phase.evening
-pub var minute = 0.0
+
+// The night that's being played, or else the latest one.
+pub var tonight = Playback(game.drawing)
+
+// It's the night of the drawing that's on the floor, and the verdict waits for its end.
+tested claim if @phase != :evening {
+  @tonight.drawing.routes == game.drawing.routes and @tonight.is_over() == (@phase == :over)
+}
 
 // How far the ending has played, from 0 to 1.
 pub var ending = 0.0
@@ -27,8 +35,9 @@ task pass_time {
     if @phase == :over {
       @ending = min(@ending + seconds, 1.0)
     } else {
-      @minute += seconds * minutes_a_second
-      if @minute >= minutes_to_play(game.drawing.routes) { finish() }
+      ticks = seconds * minutes_a_second * F64(ticks_a_minute)
+      @tonight.advance(ticks.round().to_int_clamped(0, dawn * ticks_a_minute))
+      if @tonight.is_over() { finish() }
     }
   }
 }
@@ -50,7 +59,7 @@ pub fn go_on() {
 
 fn begin() {
   @phase = :night
-  @minute = 0.0
+  @tonight = Playback(game.drawing)
   @ending = 0.0
 
   // On a phone, the button may be a long way below the room.
@@ -59,7 +68,7 @@ fn begin() {
 
 fn finish() {
   @phase = :over
-  @minute = minutes_to_play(game.drawing.routes)
+  @tonight.skip_to_end()
   progress.keep_night(game.visit.floor)
   if game.drawing.lasts_until_dawn() { sound.crow() } else { sound.cackle() }
 }

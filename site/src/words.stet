@@ -1,6 +1,7 @@
 // What the page says about the game.
 import ./rules/drawing { Refusal }
-import ./rules/night { clock_time, dawn, exact_minutes_on, first_arrival }
+import ./rules/night { clock_time, dawn, first_arrival, score }
+import ./rules/playback { winning_route }
 import ./rules/route { Route }
 
 // The page calls a cell an inch.
@@ -15,9 +16,15 @@ pub fn explain(refusal: Refusal) -> Text {
 }
 
 pub fn verdict(routes: [Route]) -> Text {
+  claim if winning_route(routes) is some(first) {
+    result.starts_with("{first.imp.breed.title} got to the bed at {clock_time(score(routes))}")
+  } else {
+    result.starts_with("Your drawing used up all {score(routes)} minutes.")
+  }
+
   arrival = first_arrival(routes)
   margin = (arrival - dawn).abs().with_noun("minute", "minutes")
-  if arrival < dawn and routes.min_by(exact_minutes_on) is some(first) {
+  if winning_route(routes) is some(first) {
     return "{first.imp.breed.title} got to the bed at {clock_time(arrival)}, {margin} short of dawn."
   }
 

@@ -2,7 +2,8 @@
 import browser
 import ../rules/drawing { Drawing }
 import ../rules/grid { Area, columns, rows }
-import ../rules/night { dawn, steps_taken }
+import ../rules/night { dawn }
+import ../rules/playback { Playback, Steps }
 import ../rules/route { Route }
 import ./bed { Mood, paint_face }
 import ./chalk { smoothed, trace_marks }
@@ -10,40 +11,42 @@ import ./imps { Pose, color_of, paint_imp, paint_statue }
 import ./pen { Pen, Point, box, disc, glow, outline }
 
 // `ending` goes from 0 to 1 once the night is over.
-pub fn paint_night(pen: Pen, drawing: Drawing, minute: F64, ending: F64) {
+pub fn paint_night(pen: Pen, tonight: Playback, ending: F64) {
+  drawing = tonight.drawing
+  minute = tonight.exact_minute()
   bed = drawing.room.plan.bed
   daylight = if drawing.lasts_until_dawn() { ending } else { 0.0 }
-  paint_darkness(pen, drawing, minute, daylight)
+  paint_darkness(pen, tonight, daylight)
   paint_window_light(pen, minute, daylight)
 
   mood: Mood = if daylight > 0.0 { :happy } else if ending > 0.0 { :startled } else { :asleep }
   paint_face(pen, bed, mood)
   if mood == :asleep { paint_snores(pen, bed, minute) }
 
-  for route in drawing.routes { paint_footprints(pen, route, minute) }
+  for route in drawing.routes { paint_footprints(pen, route, tonight) }
   for route in drawing.routes.sorted_by(route => -route.imp.breed.reach) {
-    pose = pose_at(route, minute)
+    pose = pose_at(route, tonight)
     if daylight < 1.0 { paint_imp(pen, route.imp.breed, pose) }
     if daylight > 0.0 { paint_statue(pen, route.imp.breed, pose, daylight) }
   }
 }
 
-fn pose_at(route: Route, minute: F64) -> Pose {
+fn pose_at(route: Route, tonight: Playback) -> Pose {
   last = route.cells.size - 1
-  steps = steps_taken(route, minute)
-  whole = steps.floor().to_int_clamped(0, last)
-  part = steps - F64(whole)
+  Steps { whole, part } = tonight.steps_on(route)
   (from, to) = (smoothed(route.cells, whole), smoothed(route.cells, min(whole + 1, last)))
   behind = smoothed(route.cells, max(whole - 2, 0))
   Pose {
     at: Point(from.x + part * (to.x - from.x), from.y + part * (to.y - from.y)),
     heading: (to.y - behind.y).atan2(to.x - behind.x),
-    stride: 0.6 * minute,
+    stride: 0.6 * tonight.exact_minute(),
   }
 }
 
 // The dark is laid over everything, and then lifted from whatever shines.
-fn paint_darkness(pen: Pen, drawing: Drawing, minute: F64, daylight: F64) {
+fn paint_darkness(pen: Pen, tonight: Playback, daylight: F64) {
+  drawing = tonight.drawing
+  minute = tonight.exact_minute()
   dusk = min(minute / 12.0, 1.0)
   graying = ((minute - F64(dawn - 60)) / 60.0).clamp(0.0, 1.0)
   depth = dusk * (0.74 - 0.25 * graying) * (1.0 - daylight)
@@ -53,7 +56,7 @@ fn paint_darkness(pen: Pen, drawing: Drawing, minute: F64, daylight: F64) {
   bed = drawing.room.plan.bed
   glow(pen, "0 0 0", 0.8, F64(bed.left + 10), F64(bed.top + 9), 24.0)
   for route in drawing.routes {
-    at = pose_at(route, minute).at
+    at = pose_at(route, tonight).at
     glow(pen, "0 0 0", 1.0, at.x, at.y, 26.0)
   }
 
@@ -86,8 +89,8 @@ fn paint_window_light(pen: Pen, minute: F64, daylight: F64) {
   if daylight > 0.0 { glow(pen, "255 190 110", 0.45 * daylight, 90.0, 0.0, 170.0) }
 }
 
-fn paint_footprints(pen: Pen, route: Route, minute: F64) {
-  steps = steps_taken(route, minute).floor().to_int_clamped(0, route.cells.size - 1)
+fn paint_footprints(pen: Pen, route: Route, tonight: Playback) {
+  steps = tonight.steps_on(route).whole
   size = F64(route.imp.breed.reach)
   stride = route.imp.breed.reach + 1
   for at in 0..steps by stride {

@@ -1,13 +1,10 @@
 // The night, and the score. Times are in minutes after midnight.
-import ./grid { step_length }
 import ./route { Route }
 
 pub const dawn = 360
 
 // How many whole minutes the imp takes to reach the bed.
 pub fn minutes_on(route: Route) -> Int { route.length.floor_div(route.imp.breed.pace) }
-
-pub fn exact_minutes_on(route: Route) -> F64 { F64(route.length) / F64(route.imp.breed.pace) }
 
 // How long the quickest imp takes, which may be longer than the night.
 pub fn first_arrival(routes: [Route]) -> Int {
@@ -26,26 +23,6 @@ pub fn score(routes: [Route]) -> Int {
   claim every route in routes { result * route.imp.breed.pace <= route.length }
 
   min(first_arrival(routes), dawn)
-}
-
-// The night is over at dawn, or at the very moment when an imp gets to the bed.
-pub fn minutes_to_play(routes: [Route]) -> F64 {
-  var minutes = F64(dawn)
-  for route in routes { minutes = min(minutes, exact_minutes_on(route)) }
-
-  minutes
-}
-
-// How many steps along its route an imp is, counting the part of one that it's in the middle of.
-pub fn steps_taken(route: Route, minute: F64) -> F64 {
-  var left = minute * F64(route.imp.breed.pace)
-  for at in 1..route.cells.size {
-    step = F64(step_length(route.cells[at - 1], route.cells[at]))
-    if left < step { return F64(at - 1) + left / step }
-    left -= step
-  }
-
-  F64(route.cells.size - 1)
 }
 
 // The time as a clock would give it, such as "12:05 am".

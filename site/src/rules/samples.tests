@@ -2,6 +2,7 @@
 import ./grid { Area, Cell }
 import ./imp { Imp }
 import ./plan { Piece, Plan }
+import ./route { Route }
 
 pub const needle = Imp { breed: :needle, hole: Cell(10, 60) }
 pub const lummox = Imp { breed: :lummox, hole: Cell(20, 60) }
@@ -11,4 +12,11 @@ pub const closet = Plan {
   furniture: [Piece { kind: :wardrobe, area: Area(50, 4, 20, 26) }],
   imps: [needle, lummox],
   chalk: 1500,
+}
+
+pub fn routes_of(needle_length: Int, lummox_length: Int) -> List<Route> {
+  [
+    Route { imp: needle, cells: [], length: needle_length },
+    Route { imp: lummox, cells: [], length: lummox_length },
+  ]
 }
