@@ -144,10 +144,30 @@ pub fn Drawing.lasts_until_dawn(self) -> Bool { score(@routes) == dawn }
 
 // The stroke with the nearest mark, if one is within `reach` cells. The newest wins a tie.
 pub fn Drawing.stroke_near(self, cell: Cell, reach: Int) -> Int? {
+  claim match result {
+    some(index) => 0 <= index < @strokes.size and @strokes[index].is_within(reach, cell)
+    none => every stroke in @strokes { not stroke.is_within(reach, cell) }
+  }
+
   var nearest: Int? = none, least = reach * reach
   for index, stroke in @strokes {
-    for mark in stroke.marks {
-      squared = (mark.x - cell.x).pow(2) + (mark.y - cell.y).pow(2)
+    invariant if nearest is none {
+      every passed in @strokes[..index] { not passed.is_within(reach, cell) }
+    }
+
+    for done, mark in stroke.marks {
+      invariant match nearest {
+        some(found) => 0 <= found < @strokes.size
+          and least <= reach * reach
+          and @strokes[found].is_within(reach, cell)
+        none => least == reach * reach
+      }
+
+      invariant if nearest is none {
+        every passed in stroke.marks[..done] { passed.squared_distance_to(cell) > least }
+      }
+
+      squared = mark.squared_distance_to(cell)
       if squared <= least { (nearest, least) = (index, squared) }
     }
   }

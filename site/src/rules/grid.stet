@@ -28,8 +28,21 @@ pub fn Cell.is_next_to(self, other: Cell) -> Bool {
 
 pub fn Cell.is_within_a_step_of(self, other: Cell) -> Bool { self == other or @is_next_to(other) }
 
+pub fn Cell.squared_distance_to(self, other: Cell) -> Int {
+  (@x - other.x) * (@x - other.x) + (@y - other.y) * (@y - other.y)
+}
+
 pub fn step_length(from: Cell, to: Cell) -> Int {
   if from.x == to.x or from.y == to.y { straight_step } else { diagonal_step }
+}
+
+// A step's length is its true length in tenths of a cell, rounded down.
+pub proof fn steps_are_true_to_length(from: Cell, to: Cell) {
+  spec length = step_length(from, to)
+
+  require from.is_next_to(to)
+
+  claim length * length <= 100 * from.squared_distance_to(to) < (length + 1) * (length + 1)
 }
 
 // The cells of a straight line, leaving out `from` so that lines can be joined end to end.

@@ -18,6 +18,8 @@ pub fn Breed.width(self) -> Int { 2 * @reach + 1 }
 
 // Whether the round body of an imp that stands on `center` lies over `cell`.
 pub fn Breed.covers(self, center: Cell, cell: Cell) -> Bool {
+  claim result == (4 * center.squared_distance_to(cell) < @width() * @width())
+
   (across, down) = ((cell.x - center.x).abs(), (cell.y - center.y).abs())
 
   // At these sizes, a disc of cells is a square with its corners cut off.

@@ -23,6 +23,10 @@ pub spec fn Stroke.is_made_in(self, plan: Plan) -> Bool {
   @marks == marks_of(plan, @trail.cells) and @cost == cost_of(plan, @trail.cells)
 }
 
+pub spec fn Stroke.is_within(self, reach: Int, cell: Cell) -> Bool {
+  any mark in @marks { mark.squared_distance_to(cell) <= reach * reach }
+}
+
 pub spec fn marks_of(plan: Plan, trail: [Cell]) -> [Cell] {
   trail.filter(cell => plan.is_bare(cell))
 }

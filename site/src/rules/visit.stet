@@ -63,6 +63,7 @@ pub fn Visit.erase(edit self, index: Int) {
   claim @floor.drawing.strokes == was.strokes.without(index)
   claim @floor.drawing.chalk_left == was.chalk_left + was.strokes[index].cost
   claim @is_one_change_after(old self)
+  claim never panics
 
   var next = @floor.drawing
   next.erase(index)
