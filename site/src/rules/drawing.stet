@@ -181,6 +181,9 @@ pub proof fn no_imp_trespasses(drawing: Drawing, route: Route, place: Cell, cell
   require route.imp.breed.covers(place, cell)
   claim not drawing.room.plan.is_solid(cell)
   claim every stroke in drawing.strokes { not stroke.marks.has(cell) }
+
+  // The route fits past all of the marks together, and so past each stroke's.
+  prove not marks_in(drawing.strokes).has(cell)
 }
 
 // Nor does any order of drawing and erasing make chalk, or lose any.
