@@ -47,7 +47,6 @@ pub fn read_drawing(plan: Plan, text: Str) -> Drawing {
 
   var drawing = Drawing(plan)
   for done, word in text.words().list() {
-    invariant drawing.room.plan == plan
     invariant every saved: Drawing {
       if saved.room.plan == plan and spells(text, saved) {
         drawing.strokes == saved.strokes[..done]
@@ -86,8 +85,6 @@ fn write_trail(trail: Trail) -> Text {
   cells = trail.cells
   var text = "{cells[0].x},{cells[0].y},"
   for at in 1..cells.size {
-    invariant text == word_for(cells[..at])
-
     text.add("{5 + (cells[at].x - cells[at - 1].x) + 3 * (cells[at].y - cells[at - 1].y)}")
   }
 

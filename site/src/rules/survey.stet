@@ -95,9 +95,6 @@ fn Survey.spread(edit self, from: Cell, footing: Footing, bed: Area, edit wave: 
   here = @distance(from)
   for y in max(from.y - 1, 0)..min(from.y + 2, rows) {
     invariant is_sound(self, footing, bed) and only_improves(old self, self, old wave, wave)
-    invariant every cell: Cell {
-      if cell.y < y { is_settled(self, footing, from, cell) }
-    }
 
     for x in max(from.x - 1, 0)..min(from.x + 2, columns) {
       invariant @distance(from) == here
