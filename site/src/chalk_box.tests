@@ -69,3 +69,11 @@ test "the rag turns a stroke gold, and takes that one and no other" {
   draw(tab, [(31, 35)])
   expect [20, 30, 40].map(x => color_on(tab, "#chalk", x, 35).a > 0) == [true, false, true]
 }
+
+test "choosing the room that's already shown doesn't start Undo afresh" {
+  tab = open_game()
+  draw(tab, [(40, 40), (40, 80)])
+  tab.click("Garret")
+  tab.click("Undo")
+  expect chalk_left(tab) == "320.0 inches"
+}

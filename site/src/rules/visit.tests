@@ -50,3 +50,11 @@ test "any run of changes, undos and redos agrees with a plain list of versions" 
     expect visit.floor.drawing.strokes.map(stroke => stroke.trail) == versions[at].map(trail_of)
   }
 }
+
+test "the latest 200 changes can be undone" {
+  var visit = enter_scullery()
+  clean = visit.floor.drawing
+  for _ in 0..201 { visit.change_to(clean) }
+  for _ in 0..200 { expect visit.undo() }
+  expect not visit.undo()
+}
