@@ -24,34 +24,68 @@ SPEC.md leaves the rest open, and this is what was decided.
 - A stroke costs its length on bare floor and 3 inches more, so that a row of dots saves little against the thinnest imp. It stops where the chalk runs out, and leaves no mark on furniture or the bed. The rag takes a whole stroke at a time.
 - A refusal names the widest imp that the stroke would seal out, and asks for a gap of that imp's width. The warning while the stroke is held names the same imp.
 - The score is the whole minutes until the first imp arrives, up to the night's 360. An imp that arrives on the stroke of six is too late. A room's best also counts the minutes to spare, and is set when a night is watched or skipped to its end.
-- A lost night's verdict names the imp that got there first, even if another was due in the same minute.
-- Undo starts afresh in each room. It also does if another tab draws in the same room, since this one then takes that drawing.
+- A lost night's verdict names the imp that got there first, even if another was due in the same minute. In a dead heat, it names the one that's listed first.
+- Undo goes back 200 changes, and starts afresh in each room. It also does if another tab draws in the same room, since this one then takes that drawing.
 
 ## What's proved
 
-These hold for every room and every drawing. The page keeps its chalk in a `Drawing` (site/src/rules/drawing.stet), so no handler can break them.
+These hold for every room and every drawing. The page keeps its state in types that have claims (site/src/rules), so no handler can make a value that breaks one. That a button or a gesture calls the right method is only tested.
+
+**Routes**
 
 - Every imp has a route from its hole to the bed, and no way that's wide enough for it is shorter. So no drawing seals an imp out.
-- At no step of its route does an imp's body lie over chalk, furniture or a wall.
-- A refused stroke changes nothing, and the reason for it is true: it marks no floor, it costs more than is left, or the imp that's named would really have no way in, while every wider imp would still have one. Cutting a stroke short where the chalk runs out comes before that, and is only tested.
-- Drawing takes just the stroke's cost. Erasing gives just that back, leaves the other strokes alone, and is never refused. The chalk in hand and on the floor always adds up to the room's allowance.
-- The score is the quickest imp's time, or the whole night if that's less.
+- At no step of its route does an imp's body lie over chalk, furniture or a wall. That body is a disc of the imp's width, and a step counts its true length, rounded down to a tenth of a cell.
 
-The proofs are about calls that return, so they don't say that a search ends, or how soon.
+**Chalk**
+
+- A stroke's trail never jumps. As the hand moves, it keeps its start and ends at the hand.
+- A stroke is cut short at the last cell that the chalk can pay for. If it's allowed, just that stroke is added, and just its cost is taken.
+- A refused stroke changes neither the floor nor what can be undone, and the reason for it is true: it marks no floor, the chalk runs out before it marks any, or the imp that's named would really have no way in, while every wider imp would still have one. Any other stroke is allowed.
+- Erasing gives back just the stroke's cost, leaves the other strokes alone, and never fails or panics. Sweeping gives it all back. The chalk in hand and on the floor always adds up to the room's allowance.
+
+**Rooms and undo**
+
+- The drawing is always on the plan of the room that's being played, even after an undo or a redo. A visit to a room begins with that room's saved drawing, and nothing to undo or redo.
+- Undo, straight after a change, brings back just the floor from before it. Redo reverses an undo, and Undo a redo. A change leaves nothing to redo.
+
+**Saving**
+
+- A drawing's text reads back with the same strokes, the same chalk left and the same time for each imp, though every stroke is drawn again under the rules.
+- Keeping a room's drawing or its night in the `Ledger` touches no other room, and the ledger gives that room the same strokes back.
+- A night sets a room's best to the greater of its first arrival and the old best, and only a dawn earns a sun. No method of the ledger lowers or forgets a best.
+- The page saves its progress only through the three functions in progress.stet, and only the function that ends a night sets a best. The compiler checks these two.
+
+These stop at the browser's storage. If two tabs save within a few milliseconds, one change may be lost, and saved JSON that can't be read gives a fresh start.
+
+**The night**
+
+- The score is the quickest imp's time, or the whole night if that's less.
+- The night's minute starts at 0, never passes the score, and stops on it.
+- Each imp has taken just the whole steps that its pace allows. None is on the bed before the night is over.
+- The verdict names an imp just when the score is short of dawn. No imp is ahead of that one, it's on the bed when the night ends, and the time that's given is the score.
+
+The proofs are about calls that return, so they don't say that a search ends, or how soon. The one about beginning a visit also relies on Stet's experimental model of a page.
+
+## What's checked as it runs
+
+- That a room's own furniture seals no imp out. A test opens all six rooms.
+- That the stroke to be erased is one of the drawing's. It's proved that the search under the rag finds a stroke within its reach if there is one, and no other, but not that the hand passes that on.
 
 ## What's only tested
 
-- The definitions that the claims share with the code: the shapes of imps and furniture, and the length of a step. Routes are compared with a plain search that has its own discs and steps.
+- The definitions that the claims share with the code: the shapes of the furniture, which cells are neighbors or bare floor, and how a time is written. Routes are also compared with a plain search that has its own discs and steps.
 - That each room can be won with its chalk, by drawing its hints.
 - That a ring or a wall is drawn once it has the gap that its refusal asked for. The gap still has to be where the imps can get to it.
-- Turning a pointer's or a key's moves into a stroke, and finding the stroke under the rag.
-- What the page shows: its figures, its words, the night's clock, and sample pixels of the furniture, chalk, routes and imps.
-- Undo, saving, two tabs at once, and gestures that are interrupted. A saved drawing is drawn again under the rules when it's read.
+- Turning a pointer's or a key's moves into cells, that a line is straight and a shaky one is smoothed, and that the rag prefers the nearest stroke.
+- What the page shows: its figures, the rest of its words, how fast the night passes, an imp's place between two steps, and sample pixels of the furniture, chalk, routes and imps.
+- Long runs of changes, undos and redos, which are compared with a plain list of versions, and that they stay in the room.
+- That every change is saved, and that the night that's playing belongs to the drawing on the floor and has ended before its verdict shows. These are checked after every event in every page test.
+- The JSON that's saved, reloading, two tabs at once, and gestures that are interrupted.
 
 Nothing checks what the sounds are like.
 
 ## The code
 
-site/src/rules has the rules, with no vars or views. site/src/paint has the pictures. Beside them, game.stet, hand.stet and vigil.stet keep the drawing, the gesture and the night, and the other files are the views and the rooms.
+site/src/rules has the rules, with no vars or views. site/src/paint has the pictures. Beside them, game.stet keeps the drawing in a `Visit`, hand.stet the gesture in a `Trail`, vigil.stet the night in a `Playback`, and progress.stet what's saved in a `Ledger`. The other files are the views and the rooms.
 
 The page uses Stet's look, icons, tabs, dialog, tooltips, shortcuts and extra/undo. It leaves out toasts, since a warning has to come and go with the stroke that's being held, and not with a timer.
