@@ -38,7 +38,7 @@ These hold for every room and every drawing. The page keeps its state in types t
 
 **Chalk**
 
-- A stroke's trail never jumps. As the hand moves, it keeps its start and ends at the hand.
+- A stroke's trail never jumps. Carried on to a cell, it keeps its start and ends at that cell.
 - A stroke is cut short at the last cell that the chalk can pay for. If it's allowed, just that stroke is added, and just its cost is taken.
 - A refused stroke changes neither the floor nor what can be undone, and the reason for it is true: it marks no floor, the chalk runs out before it marks any, or the imp that's named would really have no way in, while every wider imp would still have one. Any other stroke is allowed.
 - Erasing gives back just the stroke's cost, leaves the other strokes alone, and never fails or panics. Sweeping gives it all back. The chalk in hand and on the floor always adds up to the room's allowance.
@@ -53,7 +53,7 @@ These hold for every room and every drawing. The page keeps its state in types t
 - A drawing's text reads back with the same strokes, the same chalk left and the same time for each imp, though every stroke is drawn again under the rules.
 - Keeping a room's drawing or its night in the `Ledger` touches no other room, and the ledger gives that room the same strokes back.
 - A night sets a room's best to the greater of its first arrival and the old best, and only a dawn earns a sun. No method of the ledger lowers or forgets a best.
-- The page saves its progress only through the three functions in progress.stet, and only the function that ends a night sets a best. The compiler checks these two.
+- Apart from the sound switch, the page saves only through the three functions in progress.stet, and only the function that ends a night calls the one for a best. The compiler checks both. That each of the three just calls the ledger's method is only tested.
 
 These stop at the browser's storage. If two tabs save within a few milliseconds, one change may be lost, and saved JSON that can't be read gives a fresh start.
 
@@ -62,7 +62,7 @@ These stop at the browser's storage. If two tabs save within a few milliseconds,
 - The score is the quickest imp's time, or the whole night if that's less.
 - The night's minute starts at 0, never passes the score, and stops on it.
 - Each imp has taken just the whole steps that its pace allows. None is on the bed before the night is over.
-- The verdict names an imp just when the score is short of dawn. No imp is ahead of that one, it's on the bed when the night ends, and the time that's given is the score.
+- The verdict opens with an imp's name just when the score is short of dawn. No imp is ahead of that one, it's on the bed when the night ends, and the time that's given is the score.
 
 The proofs are about calls that return, so they don't say that a search ends, or how soon. The one about beginning a visit also relies on Stet's experimental model of a page.
 

@@ -14,8 +14,8 @@ import ./sound { SoundSwitch }
 import ./stage { Stage }
 import ./vigil
 
-// Progress is only saved by these three, each of which calls one of the Ledger's methods. So no
-// handler can go round the Ledger's claims.
+// A handler that saved in some other way could go round the Ledger's claims. The sound switch has a
+// slot of its own.
 claim never uses Storage.set except [
   progress.keep_level,
   progress.keep_floor,

@@ -109,7 +109,11 @@ pub fn Playback.minute(self) -> Int {
 // For what moves smoothly, such as the moonlight.
 pub fn Playback.exact_minute(self) -> F64 { F64(@tick) / F64(ticks_a_minute) }
 
-pub fn Playback.steps_on(self, route: Route) -> Steps { steps_taken(route, @tick) }
+pub fn Playback.steps_on(self, route: Route) -> Steps {
+  claim result.whole == steps_taken(route, @tick).whole
+
+  steps_taken(route, @tick)
+}
 
 spec fn Playback.shows_on_bed(self, route: Route) -> Bool {
   require not route.cells.is_empty()
