@@ -77,3 +77,11 @@ test "choosing the room that's already shown doesn't start Undo afresh" {
   tab.click("Undo")
   expect chalk_left(tab) == "320.0 inches"
 }
+
+test "the rag takes a stroke when it's rubbed across and back" {
+  tab = open_game()
+  draw(tab, [(40, 40), (40, 80)])
+  tab.click("Rag")
+  draw(tab, [(30, 50), (50, 50), (30, 50)])
+  expect chalk_left(tab) == "320.0 inches"
+}

@@ -103,3 +103,12 @@ test "a stroke that crosses furniture only shows on either side of it" {
   draw(tab, [(100, 26), (140, 26)])
   expect [107, 118, 130].map(x => shows_chalk(tab, x, 26)) == [true, false, true]
 }
+
+test "a spur stays on the floor when the hand comes back along it" {
+  tab = open_game()
+  draw(tab, [(20, 40), (40, 40), (30, 40), (30, 50)])
+  expect shows_chalk(tab, 35, 40) and shows_chalk(tab, 40, 40) and not shows_chalk(tab, 42, 40)
+
+  // That's the crumb, 20 out, 9 back, a diagonal step round the corner, and 9 down.
+  expect chalk_left(tab) == "277.6 inches"
+}
