@@ -19,10 +19,19 @@ pub fn Trail.step_to(edit self, cell: Cell) {
   @cells.push(cell)
 }
 
+// The trail comes less than three cells from this place.
+spec fn Trail.passes_by(self, place: Cell) -> Bool {
+  any cell in @cells { cell.squared_distance_to(place) < 3 * 3 }
+}
+
 // Carries a trail on to `to`, in a straight line. A slow hand crosses the grid in stair steps, and
 // a shaky one goes back and forth, so both are smoothed out before they can cost any chalk.
 pub fn Trail.extend(edit self, to: Cell) {
   claim @cells.first() == ((old @cells).first() else to) and @cells.last() == to
+
+  // Smoothing may move the tip, but never takes back what's behind it.
+  claim @cells.size >= old @cells.size
+  claim every i in 0..old @cells.size - 1 { @cells[i] == (old @cells)[i] }
 
   from = @cells.last() else return @cells.push(to)
   for cell in line_after(from, to) {
@@ -32,6 +41,9 @@ pub fn Trail.extend(edit self, to: Cell) {
 }
 
 pub fn trail_through(corners: [Cell]) -> Trail {
+  // Wherever the hand goes later, no place that it has been is lost.
+  claim every corner in corners { result.passes_by(corner) }
+
   var trail = Trail()
   for corner in corners { trail.extend(corner) }
   trail
