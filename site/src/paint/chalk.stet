@@ -66,6 +66,9 @@ pub fn smoothed(cells: [Cell], at: Int) -> Point {
     if not near[i].is_next_to(near[i - 1]) { return middle_of(cells[at]) }
   }
 
+  // Easing would cut the tip off a line that doubles back.
+  if near[0].is_within_a_step_of(near[near.size - 1]) { return middle_of(cells[at]) }
+
   count = F64(near.size)
   Point(F64(near.sum(cell => cell.x)) / count + 0.5, F64(near.sum(cell => cell.y)) / count + 0.5)
 }

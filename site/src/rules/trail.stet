@@ -1,6 +1,9 @@
 // The cells that a hand passes over while it's down.
 import ./grid { Cell, line_after }
 
+// A hand that goes back by fewer cells than this is only shaking.
+const least_turn_back = 3
+
 // A trail never jumps. One that did would be charged a single step for the jump, and couldn't be
 // saved.
 pub type Trail { pub readonly cells: List<Cell> }
@@ -27,17 +30,24 @@ spec fn Trail.passes_by(self, place: Cell) -> Bool {
 // Carries a trail on to `to`, in a straight line. A slow hand crosses the grid in stair steps, and
 // a shaky one goes back and forth, so both are smoothed out before they can cost any chalk.
 pub fn Trail.extend(edit self, to: Cell) {
-  claim @cells.first() == ((old @cells).first() else to) and @cells.last() == to
+  claim @cells.first() == ((old @cells).first() else to)
+  claim if old @is_only_a_shake(to) { identical(self, old self) } else { @cells.last() == to }
 
   // Smoothing may move the tip, but never takes back what's behind it.
   claim @cells.size >= old @cells.size
   claim every i in 0..old @cells.size - 1 { @cells[i] == (old @cells)[i] }
 
   from = @cells.last() else return @cells.push(to)
+  if @is_only_a_shake(to) { return }
   for cell in line_after(from, to) {
-    if @cells is [.., before, _] and cell.is_within_a_step_of(before) { _ = @cells.pop() }
-    if @cells.last() != cell { @cells.push(cell) }
+    if @cells is [.., before, _] and cell.is_next_to(before) { _ = @cells.pop() }
+    @cells.push(cell)
   }
+}
+
+fn Trail.is_only_a_shake(self, to: Cell) -> Bool {
+  [.., before, tip] = @cells else return false
+  to.squared_distance_to(before) < to.squared_distance_to(tip) < least_turn_back * least_turn_back
 }
 
 pub fn trail_through(corners: [Cell]) -> Trail {
@@ -45,6 +55,15 @@ pub fn trail_through(corners: [Cell]) -> Trail {
   claim every corner in corners { result.passes_by(corner) }
 
   var trail = Trail()
-  for corner in corners { trail.extend(corner) }
+  for done, corner in corners {
+    // Each corner so far is the tip, or is near a cell that can no longer move.
+    invariant every passed in corners[..done] {
+      trail.cells.last() == passed
+        or any i in 0..trail.cells.size - 1 { trail.cells[i].squared_distance_to(passed) < 3 * 3 }
+    }
+
+    trail.extend(corner)
+  }
+
   trail
 }

@@ -5,8 +5,24 @@ test "a slow or shaky hand pays no more than a quick one" {
   expect trail_through(shaky).cells == [Cell(30, 80), Cell(31, 80), Cell(32, 80)]
 }
 
+fn columns_through(columns: [Int]) -> List<Int> {
+  trail_through(columns.map(x => Cell(x, 80))).cells.map(cell => Int(cell.x))
+}
+
+test "going back two cells is a shake, and going back three is a line" {
+  expect columns_through([30, 34, 32]) == [30, 31, 32, 33, 34]
+  expect columns_through([30, 34, 32, 35]) == [30, 31, 32, 33, 34, 35]
+  expect columns_through([30, 34, 31]) == [30, 31, 32, 33, 34, 33, 32, 31]
+  expect columns_through([30, 34, 33, 32, 31, 30]) == [30, 31, 32, 33, 34, 33, 32, 31, 30]
+}
+
 test "a trail has no holes, and keeps both its ends" (corners: List<Cell>) {
   trail = trail_through(corners).cells
-  expect trail.first() == corners.first() and trail.last() == corners.last()
+  expect trail.first() == corners.first()
+  if corners.last() is some(end) {
+    earlier = trail_through(corners[..corners.size - 1])
+    expect if earlier.is_only_a_shake(end) { trail == earlier.cells } else { trail.last() == end }
+  }
+
   for i in 1..trail.size { expect trail[i].is_next_to(trail[i - 1]) }
 }
