@@ -122,3 +122,11 @@ test "rubbing out, sweeping and redoing each last through a reload" {
   tab.reload()
   expect chalk_left(tab) == "320.0 inches"
 }
+
+test "a tab that slept through another's stroke doesn't save over it" {
+  tab = open_game()
+  tab.store(:local, "progress", `{"drawings":[["garret","40,40,888"]]}`, is_heard: false)
+  draw(tab, [(20, 30), (20, 40)])
+  tab.reload()
+  expect chalk_left(tab) == "301.0 inches" and shows_chalk(tab, 40, 42)
+}
