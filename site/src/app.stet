@@ -23,6 +23,9 @@ claim never uses Storage.set except [
   SoundSwitch,
 ]
 
+// A drawing is saved whole, so a tab first has to look for strokes that it hasn't heard of.
+claim before progress.keep_floor(_) { progress.read_again called }
+
 // A best is only set by the end of a night.
 claim never uses progress.keep_night except [vigil.finish]
 

@@ -8,6 +8,8 @@ live saved = storage.slot("progress", Ledger())
 
 pub live ledger = @saved.value
 
+pub fn read_again() { @saved.read_again() }
+
 pub fn keep_level(level: Level) { @saved.change(it => it.keep_level(level)) }
 
 pub fn keep_floor(floor: Floor) { @saved.change(it => it.keep_floor(floor)) }

@@ -130,3 +130,20 @@ test "a tab that slept through another's stroke doesn't save over it" {
   tab.reload()
   expect chalk_left(tab) == "301.0 inches" and shows_chalk(tab, 40, 42)
 }
+
+test "no change to the floor loses a stroke that this tab hasn't heard of" {
+  set_time_limit(120s)
+  tab = open_game()
+  for x in [20, 30] { draw(tab, [(x, 30)]) }
+  tab.click("Undo")
+
+  // The other tab's stroke comes first, so this tab's dot is no longer where it was in the list.
+  tab.store(:local, "progress", `{"drawings":[["garret","40,40,888 20,30,"]]}`, is_heard: false)
+  button = each("Chalk", "Rag", "Sweep", "Undo", "Redo")
+  tab.click(button)
+  if button == "Chalk" or button == "Rag" { draw(tab, [(21, 30)]) }
+  expected = if button == "Chalk" { "308.0 inches" } else { "311.0 inches" }
+  expect chalk_left(tab) == expected
+  tab.reload()
+  expect chalk_left(tab) == expected and shows_chalk(tab, 40, 42)
+}
