@@ -26,7 +26,7 @@ SPEC.md leaves the rest open, and this is what was decided.
 - A refusal names the widest imp that the stroke would seal out, and asks for a gap of that imp's width. The warning while the stroke is held names the same imp.
 - The score is the whole minutes until the first imp arrives, up to the night's 360. An imp that arrives on the stroke of six is too late. A room's best also counts the minutes to spare, and is set when a night is watched or skipped to its end.
 - A lost night's verdict names the imp that got there first, even if another was due in the same minute. In a dead heat, it names the one that's listed first.
-- Undo goes back 200 changes, and starts afresh in each room. It also does if another tab draws in the same room, since this one then takes that drawing.
+- Undo goes back 200 changes, and starts afresh in each room. It also does if another tab draws in the same room, since this one then takes that drawing. A tab that only finds out at its next change adds a new stroke to that drawing, but doesn't rub out or sweep what it hasn't shown.
 
 ## What's proved
 
@@ -55,6 +55,7 @@ These hold for every room and every drawing. The page keeps its state in types t
 - Keeping a room's drawing or its night in the `Ledger` touches no other room, and the ledger gives that room the same strokes back.
 - A night sets a room's best to the greater of its first arrival and the old best, and only a dawn earns a sun. No method of the ledger lowers or forgets a best.
 - Apart from the sound switch, the page saves only through the three functions in progress.stet, and only the function that ends a night calls the one for a best. The compiler checks both. That each of the three just calls the ledger's method is only tested.
+- A tab reads what's saved again before it saves a drawing. That it then keeps another tab's strokes is only tested.
 
 These stop at the browser's storage. If two tabs save within a few milliseconds, one change may be lost, and saved JSON that can't be read gives a fresh start.
 

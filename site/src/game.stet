@@ -25,6 +25,16 @@ task follow_other_tabs {
   if @saved_text != write_drawing(@drawing) { @visit = visit_to(@level) }
 }
 
+// A tab that was busy or asleep may not have heard of another's save. Returns true if that has
+// changed this room's drawing, in which case Undo starts afresh.
+fn catch_up() -> ignorable Bool {
+  known = @saved_text
+  progress.read_again()
+  if @saved_text == known { return false }
+  @visit = visit_to(@level)
+  true
+}
+
 fn visit_to(room: Level) -> Visit {
   claim result.floor.level == room and result.floor == progress.ledger.floor_in(room)
   claim not result.history.can_undo() and not result.history.can_redo()
@@ -39,25 +49,31 @@ pub fn enter(next: Level) {
 }
 
 pub fn draw(trail: Trail) {
+  catch_up()
   @visit.draw(trail)
   if @visit.refusal is none { save() } else { sound.thud() }
 }
 
+// Neither the rag nor a sweep may take a stroke that the player hasn't seen.
 pub fn erase(index: Int) {
+  if catch_up() { return }
   @visit.erase(index)
   save()
 }
 
 pub fn sweep() {
+  if catch_up() { return }
   @visit.sweep()
   save()
 }
 
 pub fn step_back() {
+  catch_up()
   if @visit.undo() { save() }
 }
 
 pub fn step_forward() {
+  catch_up()
   if @visit.redo() { save() }
 }
 

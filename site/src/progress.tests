@@ -51,6 +51,26 @@ test "the game goes on when nothing can be saved" {
   expect chalk_left(tab) == "264.0 inches"
 }
 
+test "strokes that couldn't be saved can be undone, and are saved once there's room" {
+  tab = open_game()
+  draw(tab, [(20, 30)])
+  tab.set_storage_full(true)
+  for x in [30, 40] { draw(tab, [(x, 30)]) }
+  tab.click("Undo")
+  tab.set_storage_full(false)
+  draw(tab, [(50, 30)])
+  tab.reload()
+  expect chalk_left(tab) == "311.0 inches"
+}
+
+test "a saved stroke that can't be read doesn't stop the rest from being swept" {
+  tab = open_game()
+  tab.store(:local, "progress", `{"drawings":[["garret","nonsense 40,40,888"]]}`)
+  tab.reload()
+  tab.click("Sweep")
+  expect chalk_left(tab) == "320.0 inches"
+}
+
 test "the apprenticeship ends with the last room that's survived, whichever that is" {
   tab = open_game()
   win_the_garret(tab)
