@@ -11,6 +11,14 @@ Drag on the floor to draw, and the imps' routes and your score follow as you go.
 
 It's written in Stet, whose pages are experimental. It has only been tried in Chromium.
 
+## Questions for the owner
+
+SPEC.md doesn't settle these, and each can cost a player some work.
+
+1. **Should each room be saved by itself?** All six share one saved value. If two tabs save within a few milliseconds, one change may be lost, even in different rooms. If any part of that JSON can't be read, every room and best starts afresh without a word, though the old text is kept under the key "progress.unread". A value for each room would confine both to one room, but what players have saved would have to be moved.
+2. **Should Undo last through a change of room, or Sweep ask first?** Sweep doesn't ask, so a swept drawing is gone for good after a reload or a look at another room.
+3. **Should an interrupted stroke be kept?** A half-drawn one is given up if the floor loses the focus, if a shortcut is pressed, or if the floor is clicked while the keyboard is drawing. It could be drawn as far as it had got, and left to Undo.
+
 ## The rules
 
 1. Each imp takes a shortest route on the room's grid, for its own width.
@@ -75,7 +83,7 @@ The proofs are about calls that return, so they don't say that a search ends, or
 
 ## What's only tested
 
-- The definitions that the claims share with the code: the shapes of the furniture, which cells are neighbors or bare floor, and how a time is written. Routes are also compared with a plain search that has its own discs and steps.
+- The definitions that the claims share with the code: the shapes of the furniture, which cells are neighbors or bare floor, what counts as a shake, the imps' paces, a stroke's extra 3 inches, and how a time is written. Routes are also compared with a plain search that has its own discs and steps.
 - That each room can be won with its chalk, by drawing its hints.
 - That a ring or a wall is drawn once it has the gap that its refusal asked for. The gap still has to be where the imps can get to it.
 - Turning a pointer's or a key's moves into cells, that a line is straight and a shaky one is smoothed, and that the rag prefers the nearest stroke.
