@@ -112,3 +112,30 @@ test "a spur stays on the floor when the hand comes back along it" {
   // That's the crumb, 20 out, 9 back, a diagonal step round the corner, and 9 down.
   expect chalk_left(tab) == "277.6 inches"
 }
+
+const ring_so_far: List<(Int, Int)> = [(90, 50), (90, 38), (122, 38), (122, 78), (90, 78)]
+
+test "a ring that overshoots its gap by two inches is saved by coming back" {
+  set_time_limit(120s)
+  tab = open_game()
+  tab.click("Study")
+  drag(tab, ring_so_far + [(90, 58)])
+  expect text_of(tab, ".alarming") == "This stroke would seal Lummox out, so it will be refused."
+  point_at(tab, 90, 60)
+  for is_lifted in [false, true] {
+    if is_lifted { tab.pointer_up() }
+    expect tab.count(css(".alarming")) == 0
+    expect chalk_left(tab) == "185.4 inches" and text_of(tab, "#score") == "101 of 360 minutes"
+    expect shows_chalk(tab, 90, 60) and not shows_chalk(tab, 90, 58)
+  }
+}
+
+test "a ring that overshoots its gap by three inches is refused, even after coming back" {
+  set_time_limit(120s)
+  tab = open_game()
+  tab.click("Study")
+  draw(tab, ring_so_far + [(90, 57), (90, 60)])
+  expect text_of(tab, ".notice")
+    == "Refused: that would seal Lummox out. Leave a gap 9 inches wide. No chalk was spent."
+  expect chalk_left(tab) == "320.0 inches"
+}
