@@ -18,9 +18,14 @@ pub var tool = Tool.chalk
 pub var place: Cell? = none
 
 // Where the hand has been since it went down. It's empty while the hand is up.
-pub var trail = Trail()
+var path = Trail()
 
-pub live is_down = not @trail.cells.is_empty()
+pub live is_down = not @path.cells.is_empty()
+
+// The line that would be drawn if the chalk were lifted now.
+pub live trail = if @is_down and @place is some(place) { @path.lifted_at(place) } else { Trail() }
+
+tested claim if @is_down { @trail.cells.last() == @place }
 
 live trial: Trial? = if @is_down and @tool != :rag { game.drawing.trial(@trail) } else { none }
 
@@ -33,7 +38,7 @@ pub live objection: Refusal? = if @trial is some(:refused(refusal)) { refusal } 
 // The rag takes one stroke at a time: the one that it's over, or the last that it was rubbed
 // across.
 live rag_index: Int? = if @tool == :rag and vigil.phase == :evening and @place is some(place) {
-  last_stroke_near(game.drawing, @trail.cells + [place])
+  last_stroke_near(game.drawing, @path.cells + [place])
 } else {
   none
 }
@@ -56,20 +61,20 @@ pub fn pick_up(next: Tool) {
 pub fn press(cell: Cell) {
   if vigil.phase != :evening { return }
   @place = cell
-  @trail = Trail.at(cell)
+  @path = Trail.at(cell)
 }
 
 pub fn move_to(cell: Cell) {
   if @place == cell { return }
   @place = cell
-  start = @trail.cells.first() else return
-  if @tool == :ruler { @trail = trail_through([start, cell]) } else { @trail.extend(cell) }
+  start = @path.cells.first() else return
+  if @tool == :ruler { @path = trail_through([start, cell]) } else { @path.extend(cell) }
 }
 
 pub fn lift() {
   if not @is_down { return }
   if @tool != :rag { game.draw(@trail) } else if @rag_index is some(index) { game.erase(index) }
-  @trail = Trail()
+  @path = Trail()
 }
 
 pub fn nudge(across: Int, down: Int) {
@@ -82,7 +87,7 @@ pub fn press_or_lift() {
 }
 
 // Gives up the gesture, and changes nothing.
-pub fn cancel() { @trail = Trail() }
+pub fn cancel() { @path = Trail() }
 
 pub fn leave() {
   if not @is_down { @place = none }

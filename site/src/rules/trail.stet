@@ -1,5 +1,6 @@
 // The cells that a hand passes over while it's down.
 import ./grid { Cell, line_after }
+import ./way { length_of }
 
 // A hand that goes back by fewer cells than this is only shaking.
 const least_turn_back = 3
@@ -48,6 +49,28 @@ pub fn Trail.extend(edit self, to: Cell) {
 fn Trail.is_only_a_shake(self, to: Cell) -> Bool {
   [.., before, tip] = @cells else return false
   to.squared_distance_to(before) < to.squared_distance_to(tip) < least_turn_back * least_turn_back
+}
+
+// The trail's cell at this position is less than three inches from the tip, along the line.
+spec fn Trail.is_near_the_tip(self, at: Int) -> Bool { length_of(@cells[at..]) < 30 }
+
+// What's drawn if the hand is lifted at this place.
+pub fn Trail.lifted_at(self, hand: Cell) -> Trail {
+  require not @cells.is_empty()
+  claim result.cells.first() == @cells.first() and result.cells.last() == hand
+  claim if @cells.last() == hand { result == self }
+
+  // A hand that has come a little way back along its line only shortens it. Any other only adds.
+  claim if any at, cell in @cells { cell == hand and @is_near_the_tip(at) } {
+    result.cells.is_prefix_of(@cells)
+  } else {
+    @cells.is_prefix_of(result.cells)
+  }
+
+  // Coming back never takes three inches or more off a stroke.
+  claim result.cells.size >= @cells.size or @is_near_the_tip(result.cells.size - 1)
+
+  self
 }
 
 pub fn trail_through(corners: [Cell]) -> Trail {

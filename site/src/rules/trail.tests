@@ -26,3 +26,15 @@ test "a trail has no holes, and keeps both its ends" (corners: List<Cell>) {
 
   for i in 1..trail.size { expect trail[i].is_next_to(trail[i - 1]) }
 }
+
+// In so small a patch, most hands end by coming back.
+type Offset = Int where 0 <= it <= 5
+
+test "a stroke has no holes, and ends where the hand is lifted" (moves: List<(Offset, Offset)>) {
+  corners = [Cell(2, 2)] + moves.map(((x, y)) => Cell(x, y))
+  held = trail_through(corners)
+  drawn = held.lifted_at(corners[corners.size - 1]).cells
+  expect drawn.first() == corners.first() and drawn.last() == corners.last()
+  for i in 1..drawn.size { expect drawn[i].is_next_to(drawn[i - 1]) }
+  for i in 0..held.cells.size - 2 { expect drawn[i] == held.cells[i] }
+}
