@@ -30,7 +30,8 @@ SPEC.md leaves the rest open, and this is what was decided.
 - The grid is 160 cells by 120, and the page calls a cell an inch. An imp steps to any of eight neighbors, and a diagonal step counts as 1.4. It has arrived when its middle is on the bed.
 - An imp is a disc 3, 5 or 9 cells wide. Fatter ones walk faster, or only the thinnest would matter. Imps don't get in each other's way.
 - A stroke costs its length on bare floor and 3 inches more, so that a row of dots saves little against the thinnest imp. It stops where the chalk runs out, and leaves no mark on furniture or the bed. The rag takes a whole stroke at a time.
-- A hand that goes back by less than 3 inches is taken to be shaking, and the chalk waits for it. Going back further draws, and is paid for, even over the same line. It never takes chalk off the floor.
+- A stroke ends where the hand is lifted, unless the chalk ran out. If the hand has come back less than 3 inches along its own line, the overshoot is neither drawn nor paid for. If it's lifted off that line, even by a cell, the stroke goes on from its tip to the hand. The chalk, figures and warning that show while it's held are what lifting would give.
+- In mid-stroke, a hand that goes back by less than 3 inches is taken to be shaking, which costs nothing. Going back further draws, and is paid for, even over the same line.
 - A refusal names the widest imp that the stroke would seal out, and asks for a gap of that imp's width. The warning while the stroke is held names the same imp.
 - The score is the whole minutes until the first imp arrives, up to the night's 360. An imp that arrives on the stroke of six is too late. A room's best also counts the minutes to spare, and is set when a night is watched or skipped to its end.
 - A lost night's verdict names the imp that got there first, even if another was due in the same minute. In a dead heat, it names the one that's listed first.
@@ -47,7 +48,8 @@ These hold for every room and every drawing. The page keeps its state in types t
 
 **Chalk**
 
-- A stroke's trail never jumps. Carried on to a cell, it keeps its start and all that's behind its tip. It ends at that cell, or doesn't change if the move was only a shake. However the hand goes on, the trail stays less than 3 cells from each cell that it was carried to.
+- A stroke's trail never jumps. Carried on to a cell, it keeps its start and all that's behind its tip. It ends at that cell, or doesn't change if the move was only a shake. While the hand is down, the trail stays less than 3 cells from each cell that it was carried to.
+- Lifting gives a line from the trail's start to the hand. If the hand is on the trail less than 3 inches from its tip, measured along it, that only shortens the trail, and by less than 3 inches. Otherwise the whole trail is kept.
 - A stroke is cut short at the last cell that the chalk can pay for. If it's allowed, just that stroke is added, and just its cost is taken.
 - A refused stroke changes neither the floor nor what can be undone, and the reason for it is true: it marks no floor, the chalk runs out before it marks any, or the imp that's named would really have no way in, while every wider imp would still have one. Any other stroke is allowed.
 - Erasing gives back just the stroke's cost, leaves the other strokes alone, and never fails or panics. Sweeping gives it all back. The chalk in hand and on the floor always adds up to the room's allowance.

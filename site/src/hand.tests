@@ -139,3 +139,12 @@ test "a ring that overshoots its gap by three inches is refused, even after comi
     == "Refused: that would seal Lummox out. Leave a gap 9 inches wide. No chalk was spent."
   expect chalk_left(tab) == "320.0 inches"
 }
+
+test "a shake shortens a stroke while it lasts, and costs nothing once the hand goes on" {
+  tab = open_game()
+  drag(tab, [(20, 40), (40, 40), (38, 40)])
+  expect chalk_left(tab) == "299.0 inches"
+  for (x, y) in [(38, 41), (50, 40)] { point_at(tab, x, y) }
+  tab.pointer_up()
+  expect chalk_left(tab) == "287.0 inches"
+}

@@ -70,7 +70,11 @@ pub fn Trail.lifted_at(self, hand: Cell) -> Trail {
   // Coming back never takes three inches or more off a stroke.
   claim result.cells.size >= @cells.size or @is_near_the_tip(result.cells.size - 1)
 
-  self
+  for size in reverse max(@cells.size - least_turn_back, 0) + 1..=@cells.size {
+    if @cells[size - 1] == hand { return @cut_to(size) }
+  }
+
+  Trail { cells: @cells + line_after(@cells[@cells.size - 1], hand) }
 }
 
 pub fn trail_through(corners: [Cell]) -> Trail {

@@ -38,3 +38,21 @@ test "a stroke has no holes, and ends where the hand is lifted" (moves: List<(Of
   for i in 1..drawn.size { expect drawn[i].is_next_to(drawn[i - 1]) }
   for i in 0..held.cells.size - 2 { expect drawn[i] == held.cells[i] }
 }
+
+test "a hand that's lifted a step or two back along its line leaves no overshoot" {
+  (across, down, back) = (each(-1..=1), each(-1..=1), each(0..=2))
+  hand = Cell(50 + across * (9 - back), 50 + down * (9 - back))
+  held = trail_through([Cell(50, 50), Cell(50 + across * 9, 50 + down * 9), hand])
+  expect held.lifted_at(hand) == trail_through([Cell(50, 50), hand])
+}
+
+test "a hand that's lifted beside its line is joined to the tip" {
+  held = trail_through([Cell(30, 80), Cell(34, 80), Cell(32, 82)])
+  expect held.lifted_at(Cell(32, 82)).cells[4..] == [Cell(34, 80), Cell(33, 81), Cell(32, 82)]
+}
+
+test "a hook that's three inches long isn't taken off, however near its ends are" {
+  hook: List<Cell> = [Cell(30, 80), Cell(31, 80), Cell(32, 81), Cell(32, 82)]
+  held = trail_through(hook + [hook[0]])
+  expect held.cells == hook and held.lifted_at(hook[0]).cells == hook + [Cell(31, 81), hook[0]]
+}
