@@ -148,3 +148,18 @@ test "a shake shortens a stroke while it lasts, and costs nothing once the hand 
   tab.pointer_up()
   expect chalk_left(tab) == "287.0 inches"
 }
+
+test "a click on the floor lifts the keyboard's stroke, and draws no dot" {
+  set_time_limit(120s)
+  tab = open_game()
+  tab.focus(css(".stage"))
+  for (key, times) in [("left", 10), ("space", 1), ("down", 5)] {
+    for _ in 0..times { tab.press(key) }
+  }
+
+  draw(tab, [(120, 50)])
+  expect chalk_left(tab) == "297.0 inches"
+  expect shows_chalk(tab, 40, 60) and shows_chalk(tab, 40, 80) and not shows_chalk(tab, 120, 50)
+  tab.click("Undo")
+  expect chalk_left(tab) == "320.0 inches"
+}
