@@ -59,6 +59,9 @@ pub fn pick_up(next: Tool) {
 }
 
 pub fn press(cell: Cell) {
+  // A second press would throw away the stroke that's under way.
+  proved require not @is_down
+
   if vigil.phase != :evening { return }
   @place = cell
   @path = Trail.at(cell)

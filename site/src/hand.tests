@@ -163,3 +163,24 @@ test "a click on the floor lifts the keyboard's stroke, and draws no dot" {
   tab.click("Undo")
   expect chalk_left(tab) == "320.0 inches"
 }
+
+test "any press lifts any tool that the keyboard holds, and does nothing of its own" {
+  set_time_limit(120s)
+  tab = open_game()
+  draw(tab, [(120, 50)])
+  draw(tab, [(68, 56)])
+  (shortcut, expected) = each(("c", "303.6 inches"), ("r", "305.4 inches"), ("e", "317.0 inches"))
+  for key in [shortcut, "space", "left", "down"] { tab.press(key) }
+
+  // This goes across the other dot, where it could draw a line or rub that out.
+  if each(false, true) {
+    (left, top) = pixel_of(tab, 120, 45)
+    tab.finger_down(css(".stage"), left, top)
+    tab.finger_move(css(".stage"), left, top + 50.0)
+    tab.finger_up()
+  } else {
+    draw(tab, [(120, 45), (120, 55)])
+  }
+
+  expect chalk_left(tab) == expected and color_on(tab, "#chalk", 120, 50).a > 150
+}
