@@ -17,7 +17,6 @@ SPEC.md doesn't settle these, and each can cost a player some work.
 
 1. **Should each room be saved by itself?** All six share one saved value. If two tabs save within a few milliseconds, one change may be lost, even in different rooms. If any part of that JSON can't be read, every room and best starts afresh without a word, though the old text is kept under the key "progress.unread". A value for each room would confine both to one room, but what players have saved would have to be moved.
 2. **Should Undo last through a change of room, or Sweep ask first?** Sweep doesn't ask, so a swept drawing is gone for good after a reload or a look at another room.
-3. **Should an interrupted stroke be kept?** A half-drawn one is given up if the floor loses the focus, if a shortcut is pressed, or if the floor is clicked while the keyboard is drawing. It could be drawn as far as it had got, and left to Undo.
 
 ## The rules
 
@@ -32,6 +31,7 @@ SPEC.md leaves the rest open, and this is what was decided.
 - A stroke costs its length on bare floor and 3 inches more, so that a row of dots saves little against the thinnest imp. It stops where the chalk runs out, and leaves no mark on furniture or the bed. The rag takes a whole stroke at a time.
 - A stroke ends where the hand is lifted, unless the chalk ran out. If the hand has come back less than 3 inches along its own line, the overshoot is neither drawn nor paid for. If it's lifted off that line, even by a cell, the stroke goes on from its tip to the hand. The chalk, figures and warning that show while it's held are what lifting would give.
 - In mid-stroke, a hand that goes back by less than 3 inches is taken to be shaking, which costs nothing. Going back further draws, and is paid for, even over the same line.
+- A press on the floor while the keyboard holds a tool down lifts that tool where it had got to, and does nothing more, however it then moves. Escape, a shortcut, a button, lost focus and an interrupted touch give a stroke up.
 - A refusal names the widest imp that the stroke would seal out, and asks for a gap of that imp's width. The warning while the stroke is held names the same imp.
 - The score is the whole minutes until the first imp arrives, up to the night's 360. An imp that arrives on the stroke of six is too late. A room's best also counts the minutes to spare, and is set when a night is watched or skipped to its end.
 - A lost night's verdict names the imp that got there first, even if another was due in the same minute. In a dead heat, it names the one that's listed first.
@@ -50,6 +50,7 @@ These hold for every room and every drawing. The page keeps its state in types t
 
 - A stroke's trail never jumps. Carried on to a cell, it keeps its start and all that's behind its tip. It ends at that cell, or doesn't change if the move was only a shake. While the hand is down, the trail stays less than 3 cells from each cell that it was carried to.
 - Lifting gives a line from the trail's start to the hand. If the hand is on the trail less than 3 inches from its tip, measured along it, that only shortens the trail, and by less than 3 inches. Otherwise the whole trail is kept.
+- No press begins a stroke while another is under way.
 - A stroke is cut short at the last cell that the chalk can pay for. If it's allowed, just that stroke is added, and just its cost is taken.
 - A refused stroke changes neither the floor nor what can be undone, and the reason for it is true: it marks no floor, the chalk runs out before it marks any, or the imp that's named would really have no way in, while every wider imp would still have one. Any other stroke is allowed.
 - Erasing gives back just the stroke's cost, leaves the other strokes alone, and never fails or panics. Sweeping gives it all back. The chalk in hand and on the floor always adds up to the room's allowance.
@@ -76,7 +77,7 @@ These stop at the browser's storage. If two tabs save within a few milliseconds,
 - Each imp has taken just the whole steps that its pace allows. None is on the bed before the night is over.
 - The verdict opens with an imp's name just when the score is short of dawn. No imp is ahead of that one, it's on the bed when the night ends, and the time that's given is the score.
 
-The proofs are about calls that return, so they don't say that a search ends, or how soon. The one about beginning a visit also relies on Stet's experimental model of a page.
+The proofs are about calls that return, so they don't say that a search ends, or how soon. Those about a press and about beginning a visit also rely on Stet's experimental model of a page.
 
 ## What's checked as it runs
 

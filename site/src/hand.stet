@@ -60,7 +60,7 @@ pub fn pick_up(next: Tool) {
 
 pub fn press(cell: Cell) {
   // A second press would throw away the stroke that's under way.
-  proved require not @is_down
+  proved require @path.cells.is_empty()
 
   if vigil.phase != :evening { return }
   @place = cell

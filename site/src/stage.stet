@@ -34,6 +34,9 @@ pub view Stage() {
 
   fn press(event: PointerEvent) {
     if event.button != 0 or @pointer is not none { return }
+
+    // The keyboard is holding the tool down, and this press only lifts it.
+    if hand.is_down { return hand.lift() }
     @pointer = event.id
     hand.press(cell_under(event))
   }
