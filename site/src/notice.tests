@@ -57,3 +57,19 @@ test "an imp that still has a way in isn't named, however fat it is" {
 test "the widest imp is named when a thinner one is listed after it" {
   expect_refusal(open_room("Library"), [(2, 66), (158, 66)], "Grub", 5)
 }
+
+test "a refusal doesn't come back after a night, or hide the hints' line" {
+  set_time_limit(120s)
+  tab = open_room("Scullery")
+  expect_refusal(tab, [(110, 2), (110, 118)], "Lummox", 9)
+  for button in ["Blow out the candle", "Skip to the end", "Back to the drawing"] {
+    tab.click(button)
+  }
+
+  expect text_of(tab, ".notice")
+    == "Needle slips through cracks that stop Lummox, but Lummox is twice as quick."
+  expect_refusal(tab, [(110, 2), (110, 118)], "Lummox", 9)
+  tab.click("Peek at your master's notes")
+  expect text_of(tab, ".notice")
+    == "Your master would chalk the golden marks. Trace them, or do better."
+}
