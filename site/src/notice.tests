@@ -73,3 +73,18 @@ test "a refusal doesn't come back after a night, or hide the hints' line" {
   expect text_of(tab, ".notice")
     == "Your master would chalk the golden marks. Trace them, or do better."
 }
+
+test "a refusal lasts until the player moves on, in whichever way" {
+  set_time_limit(120s)
+  tab = open_game()
+  draw(tab, [(80, 60)])
+  for button in ["Ruler", "Garret"] { tab.click(button) }
+  expect text_of(tab, ".alarming") == "Chalk only takes on bare floor."
+  match each("hint", "night", "room") {
+    "hint" => tab.click("Peek at your master's notes")
+    "night" => for key in ["b", "escape"] { tab.press(key) }
+    else => for room in ["Library", "Garret"] { tab.click(room) }
+  }
+
+  expect tab.count(css(".alarming")) == 0
+}

@@ -19,6 +19,9 @@ tested claim if @phase != :evening {
   @tonight.drawing.routes == game.drawing.routes and @tonight.is_over() == (@phase == :over)
 }
 
+// No refusal waits out the night, to be shown again after it.
+tested claim if @phase != :evening { game.visit.refusal is none }
+
 // How far the ending has played, from 0 to 1.
 pub var ending = 0.0
 
