@@ -33,6 +33,7 @@ SPEC.md leaves the rest open, and this is what was decided.
 - In mid-stroke, a hand that goes back by less than 3 inches is taken to be shaking, which costs nothing. Going back further draws, and is paid for, even over the same line.
 - A press on the floor while the keyboard holds a tool down lifts that tool where it had got to, and does nothing more, however it then moves. Escape, a shortcut, a button, lost focus and an interrupted touch give a stroke up.
 - A refusal names the widest imp that the stroke would seal out, and asks for a gap of that imp's width. The warning while the stroke is held names the same imp.
+- A refusal goes for good when the player changes the floor, asks for a hint, blows out the candle or leaves the room.
 - The score is the whole minutes until the first imp arrives, up to the night's 360. An imp that arrives on the stroke of six is too late. A room's best also counts the minutes to spare, and is set when a night is watched or skipped to its end.
 - A lost night's verdict names the imp that got there first, even if another was due in the same minute. In a dead heat, it names the one that's listed first.
 - Undo goes back 200 changes, and starts afresh in each room. It also does if another tab draws in the same room, since this one then takes that drawing. A tab that only finds out at its next change adds a new stroke to that drawing, but doesn't rub out or sweep what it hasn't shown.

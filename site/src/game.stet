@@ -54,6 +54,8 @@ pub fn draw(trail: Trail) {
   if @visit.refusal is none { save() } else { sound.thud() }
 }
 
+pub fn forget_refusal() { @visit.forget_refusal() }
+
 // Neither the rag nor a sweep may take a stroke that the player hasn't seen.
 pub fn erase(index: Int) {
   if catch_up() { return }

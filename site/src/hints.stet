@@ -21,7 +21,10 @@ pub live shown = @trails[..@count].map(trail => Stroke(game.drawing.room.plan, t
 
 pub live is_asked = @times_asked > 0
 
-pub fn ask() { @times_asked = min(@count + 1, @trails.size) }
+pub fn ask() {
+  game.forget_refusal()
+  @times_asked = min(@count + 1, @trails.size)
+}
 
 pub fn hide() { @times_asked = 0 }
 

@@ -61,6 +61,7 @@ pub fn go_on() {
 }
 
 fn begin() {
+  game.forget_refusal()
   @phase = :night
   @tonight = Playback(game.drawing)
   @ending = 0.0

@@ -11,7 +11,7 @@ pub type Visit {
   pub readonly floor: Floor,
   pub readonly history: History<Floor>,
 
-  // Why the latest stroke was refused, if it was.
+  // Why the latest stroke was refused, until the player moves on.
   pub readonly refusal: Refusal?,
 }
   claim @history.max_steps == max_undo_steps
@@ -55,6 +55,12 @@ pub fn Visit.draw(edit self, trail: Trail) {
     :allowed(next) => @change_to(next)
     :refused(refusal) => @refusal = refusal
   }
+}
+
+pub fn Visit.forget_refusal(edit self) {
+  claim identical(self, Visit { ..old self, refusal: none })
+
+  @refusal = none
 }
 
 pub fn Visit.erase(edit self, index: Int) {
