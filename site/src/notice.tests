@@ -10,14 +10,21 @@ fn open_room(title: Str) -> BrowserTab {
 }
 
 // The warning and the refusal both name this imp, and the chalk and the forecast stay as they were.
-fn expect_refusal(tab: BrowserTab, places: [(Int, Int)], name: Str, gap: Int) {
+fn expect_sealing(tab: BrowserTab, places: [(Int, Int)], name: Str, reason: Str) {
   before = (chalk_left(tab), text_of(tab, "#score"), text_of(tab, ".panel li"))
   drag(tab, places)
   expect text_of(tab, ".notice") == "This stroke would seal {name} out, so it will be refused."
   tab.pointer_up()
-  expect text_of(tab, ".notice")
-    == "Refused: that would seal {name} out. Leave a gap {gap} inches wide. No chalk was spent."
+  expect text_of(tab, ".notice") == "Refused: that would {reason} No chalk was spent."
   expect (chalk_left(tab), text_of(tab, "#score"), text_of(tab, ".panel li")) == before
+}
+
+fn expect_refusal(tab: BrowserTab, places: [(Int, Int)], name: Str, gap: Int) {
+  expect_sealing(tab, places, name, "seal {name} out. Leave a gap {gap} inches wide.")
+}
+
+fn expect_blocked_hole(tab: BrowserTab, places: [(Int, Int)], name: Str) {
+  expect_sealing(tab, places, name, "block {name}'s mousehole. Draw further from it.")
 }
 
 test "a ring in the Study is refused for Lummox, until it has the gap that was asked for" {
@@ -87,4 +94,21 @@ test "a refusal lasts until the player moves on, in whichever way" {
   }
 
   expect tab.count(css(".alarming")) == 0
+}
+
+test "a dot under Grub blocks its mousehole, but a box round it needs a gap" {
+  set_time_limit(120s)
+  tab = open_game()
+  expect_blocked_hole(tab, [(10, 60)], "Grub")
+  expect_refusal(tab, [(2, 50), (20, 50), (20, 70), (2, 70)], "Grub", 5)
+  draw(tab, [(11, 60)])
+  expect chalk_left(tab) == "317.0 inches" and text_of(tab, "#score") == "91 of 360 minutes"
+}
+
+test "a mousehole is only blamed if it's that of the widest imp that's sealed out" {
+  set_time_limit(120s)
+  tab = open_room("Scullery")
+  expect_blocked_hole(tab, [(8, 30)], "Needle")
+  expect_blocked_hole(tab, [(12, 88)], "Lummox")
+  expect_refusal(tab, [(8, 30), (20, 30), (20, 118)], "Lummox", 9)
 }
