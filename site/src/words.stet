@@ -12,6 +12,7 @@ pub fn explain(refusal: Refusal) -> Text {
     :leaves_no_mark => "Chalk only takes on bare floor."
     :too_little_chalk => "There's too little chalk left. Rub out a stroke to get some back."
     :seals_out(imp) => "Refused: that would seal {imp.breed.title} out. Leave a gap {imp.breed.width()} inches wide. No chalk was spent."
+    :blocks_hole(imp) => "Refused: that would block {imp.breed.title}'s mousehole. Draw further from it. No chalk was spent."
   }
 }
 

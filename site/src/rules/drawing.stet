@@ -1,6 +1,7 @@
 // The chalk on a room's floor. The game's three rules are claims on this type and its methods.
+import ./footing { fits }
 import ./grid { Cell }
-import ./imp { Imp }
+import ./imp { Breed, Imp }
 import ./night { dawn, score }
 import ./plan { Plan }
 import ./room { Room }
@@ -9,7 +10,7 @@ import ./stroke { Stroke, affordable_part, cost_of, marks_of }
 import ./trail { Trail }
 import ./way { is_way }
 
-pub type Refusal = leaves_no_mark | too_little_chalk | seals_out(Imp)
+pub type Refusal = leaves_no_mark | too_little_chalk | seals_out(Imp) | blocks_hole(Imp)
 
 pub type Trial = allowed(Drawing) | refused(Refusal)
 
@@ -31,6 +32,11 @@ pub type Drawing {
 
 spec fn marks_in(strokes: [Stroke]) -> [Cell] { strokes.flat_map(stroke => stroke.marks) }
 
+// One of these marks is under the body of an imp of this breed, as it stands in its hole.
+spec fn is_in_a_hole(plan: Plan, marks: [Cell], breed: Breed) -> Bool {
+  any imp in plan.imps { imp.breed == breed and not fits(breed, marks, imp.hole) }
+}
+
 fn Drawing.marks(self) -> List<Cell> {
   claim result == marks_in(@strokes)
 
@@ -46,7 +52,7 @@ pub fn Drawing.new(plan: Plan) -> Drawing {
   Drawing { room: Frozen.of(room), strokes: [], chalk_left: plan.chalk, routes }
 }
 
-// None of the three refusals applies to this stroke.
+// None of the refusals applies to this stroke.
 pub spec fn Drawing.allows(self, stroke: Stroke) -> Bool {
   not stroke.marks.is_empty()
     and stroke.cost <= @chalk_left
@@ -67,6 +73,12 @@ pub fn Drawing.draw(edit self, trail: Trail) {
   claim if fails Refusal.too_little_chalk { cost > @chalk_left }
   claim if fails Refusal.seals_out(imp) {
     @room.is_widest_sealed_out(marks_in(@strokes) + marks, imp)
+      and not is_in_a_hole(@room.plan, marks, imp.breed)
+  }
+
+  claim if fails Refusal.blocks_hole(imp) {
+    @room.is_widest_sealed_out(marks_in(@strokes) + marks, imp)
+      and is_in_a_hole(@room.plan, marks, imp.breed)
   }
 
   stroke = Stroke(@room.plan, trail)
@@ -90,6 +102,7 @@ pub fn Drawing.stroke_along(self, trail: Trail) -> Stroke {
 pub fn Drawing.trial(self, trail: Trail) -> Trial {
   spec plan = @room.plan
   spec part = affordable_part(plan, trail, @chalk_left)
+  spec marks = marks_of(plan, part.cells)
   claim if result is :allowed(next) {
     next.room == @room
       and next.strokes == @strokes + [Stroke(plan, part)]
@@ -100,10 +113,11 @@ pub fn Drawing.trial(self, trail: Trail) -> Trial {
   claim if result is :refused(refusal) {
     match refusal {
       :leaves_no_mark => marks_of(plan, trail.cells).is_empty()
-      :too_little_chalk =>
-        cost_of(plan, trail.cells) > @chalk_left and marks_of(plan, part.cells).is_empty()
-      :seals_out(imp) =>
-        @room.is_widest_sealed_out(marks_in(@strokes) + marks_of(plan, part.cells), imp)
+      :too_little_chalk => cost_of(plan, trail.cells) > @chalk_left and marks.is_empty()
+      :seals_out(imp) => @room.is_widest_sealed_out(marks_in(@strokes) + marks, imp)
+        and not is_in_a_hole(plan, marks, imp.breed)
+      :blocks_hole(imp) => @room.is_widest_sealed_out(marks_in(@strokes) + marks, imp)
+        and is_in_a_hole(plan, marks, imp.breed)
     }
   }
 
