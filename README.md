@@ -32,7 +32,7 @@ SPEC.md leaves the rest open, and this is what was decided.
 - A stroke ends where the hand is lifted, unless the chalk ran out. If the hand has come back less than 3 inches along its own line, the overshoot is neither drawn nor paid for. If it's lifted off that line, even by a cell, the stroke goes on from its tip to the hand. The chalk, figures and warning that show while it's held are what lifting would give.
 - In mid-stroke, a hand that goes back by less than 3 inches is taken to be shaking, which costs nothing. Going back further draws, and is paid for, even over the same line.
 - A press on the floor while the keyboard holds a tool down lifts that tool where it had got to, and does nothing more, however it then moves. Escape, a shortcut, a button, lost focus and an interrupted touch give a stroke up.
-- A refusal names the widest imp that the stroke would seal out, and asks for a gap of that imp's width. The warning while the stroke is held names the same imp.
+- A refusal names the widest imp that the stroke would seal out, and asks for a gap of that imp's width. If the stroke's chalk would lie under an imp of that name as it stands in its hole, it asks for more room round the mousehole instead. The warning while the stroke is held names the same imp.
 - A refusal goes for good when the player changes the floor, asks for a hint, blows out the candle or leaves the room.
 - The score is the whole minutes until the first imp arrives, up to the night's 360. An imp that arrives on the stroke of six is too late. A room's best also counts the minutes to spare, and is set when a night is watched or skipped to its end.
 - A lost night's verdict names the imp that got there first, even if another was due in the same minute. In a dead heat, it names the one that's listed first.
@@ -53,7 +53,7 @@ These hold for every room and every drawing. The page keeps its state in types t
 - Lifting gives a line from the trail's start to the hand. If the hand is on the trail less than 3 inches from its tip, measured along it, that only shortens the trail, and by less than 3 inches. Otherwise the whole trail is kept.
 - No press begins a stroke while another is under way.
 - A stroke is cut short at the last cell that the chalk can pay for. If it's allowed, just that stroke is added, and just its cost is taken.
-- A refused stroke changes neither the floor nor what can be undone, and the reason for it is true: it marks no floor, the chalk runs out before it marks any, or the imp that's named would really have no way in, while every wider imp would still have one. Any other stroke is allowed.
+- A refused stroke changes neither the floor nor what can be undone, and the reason for it is true: it marks no floor, the chalk runs out before it marks any, or the imp that's named would really have no way in, while every wider imp would still have one. A mousehole is blamed just when the chalk would be under an imp of that name in its hole. Any other stroke is allowed.
 - Erasing gives back just the stroke's cost, leaves the other strokes alone, and never fails or panics. Sweeping gives it all back. The chalk in hand and on the floor always adds up to the room's allowance.
 
 **Rooms and undo**

@@ -1,7 +1,8 @@
 // The player's hand: what it holds, where it is, and the stroke that it's in the middle of.
 import ./game
-import ./rules/drawing { Drawing, Refusal, Trial }
+import ./rules/drawing { Drawing, Trial }
 import ./rules/grid { Cell, columns, rows }
+import ./rules/imp { Imp }
 import ./rules/stroke { Stroke }
 import ./rules/trail { Trail, trail_through }
 import ./vigil
@@ -32,8 +33,8 @@ live trial: Trial? = if @is_down and @tool != :rag { game.drawing.trial(@trail) 
 // The drawing as it would be if the chalk were lifted now.
 pub live preview: Drawing = if @trial is some(:allowed(drawing)) { drawing } else { game.drawing }
 
-// Why the stroke would be refused if the chalk were lifted now.
-pub live objection: Refusal? = if @trial is some(:refused(refusal)) { refusal } else { none }
+// The imp for whose sake the stroke would be refused if the chalk were lifted now.
+pub live sealed_imp: Imp? = if @trial is some(:refused(why)) { why.sealed_imp() } else { none }
 
 // The rag takes one stroke at a time: the one that it's over, or the last that it was rubbed
 // across.

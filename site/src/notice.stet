@@ -11,7 +11,7 @@ const first_lesson =
   "Your first night. Drag to trace the circle, but leave its gap: a closed circle doesn't work."
 
 fn current_warning() -> Text? {
-  if hand.objection is some(:seals_out(imp)) {
+  if hand.sealed_imp is some(imp) {
     return "This stroke would seal {imp.breed.title} out, so it will be refused."
   }
 

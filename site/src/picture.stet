@@ -19,7 +19,7 @@ pub fn paint_chalk(pen: Pen) {
 
   for stroke in hand.preview.strokes { paint_marks(pen, stroke.marks, chalk.white) }
   if hand.stroke_under_rag is some(stroke) { paint_marks(pen, stroke.marks, chalk.gold) }
-  if hand.objection is some(:seals_out(_)) {
+  if hand.sealed_imp is not none {
     paint_marks(pen, game.drawing.stroke_along(hand.trail).marks, chalk.red)
   }
 }

@@ -12,6 +12,13 @@ import ./way { is_way }
 
 pub type Refusal = leaves_no_mark | too_little_chalk | seals_out(Imp) | blocks_hole(Imp)
 
+pub fn Refusal.sealed_imp(self) -> Imp? {
+  match self {
+    :seals_out(imp) | :blocks_hole(imp) => imp
+    :leaves_no_mark | :too_little_chalk => none
+  }
+}
+
 pub type Trial = allowed(Drawing) | refused(Refusal)
 
 pub type Drawing {
@@ -85,7 +92,13 @@ pub fn Drawing.draw(edit self, trail: Trail) {
   if stroke.marks.is_empty() { fail Refusal.leaves_no_mark }
   if stroke.cost > @chalk_left { fail Refusal.too_little_chalk }
   match @room.passage(@marks() + stroke.marks) {
-    :sealed_to(imp) => fail Refusal.seals_out(imp)
+    :sealed_to(imp) => {
+      is_under_imp = @room.plan.imps.any(other => {
+        other.breed == imp.breed and stroke.marks.any(mark => imp.breed.covers(other.hole, mark))
+      })
+
+      fail if is_under_imp { Refusal.blocks_hole(imp) } else { Refusal.seals_out(imp) }
+    }
     :open(routes) => @routes = routes
   }
 

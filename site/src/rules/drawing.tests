@@ -40,7 +40,19 @@ test "a wall with the gap that its refusal asked for is drawn, whichever imps th
 
 test "a dot at the mouth of a mousehole is refused" {
   var drawing = Drawing(closet)
-  expect drawing.draw(Trail.at(needle.hole)) fails Refusal.seals_out(needle)
+  expect drawing.draw(Trail.at(needle.hole)) fails Refusal.blocks_hole(needle)
+}
+
+test "a stroke that walls one imp in and lies under its twin blocks a mousehole" {
+  var drawing = Drawing(Plan { ..closet, imps: [needle, Imp { ..needle, hole: Cell(81, 60) }] })
+  expect drawing.draw(upright(80, 4, 115)) fails Refusal.blocks_hole(needle)
+  expect drawing.draw(upright(79, 4, 115)) fails Refusal.seals_out(needle)
+}
+
+test "a mousehole isn't blamed if the chalk runs out before it" {
+  trail = trail_through([Cell(80, 4), Cell(80, 115), lummox.hole])
+  expect Drawing(closet).trial(trail) is :refused(:seals_out(_))
+  expect Drawing(Plan { ..closet, chalk: 3000 }).trial(trail) is :refused(:blocks_hole(_))
 }
 
 test "a stroke has to mark the floor" {
