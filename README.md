@@ -16,7 +16,6 @@ It's written in Stet, whose pages are experimental. It has only been tried in Ch
 SPEC.md doesn't settle these, and each can cost a player some work.
 
 1. **Should each room be saved by itself?** All six share one saved value. If two tabs save within a few milliseconds, one change may be lost, even in different rooms. If any part of that JSON can't be read, every room and best starts afresh without a word, though the old text is kept under the key "progress.unread". A value for each room would confine both to one room, but what players have saved would have to be moved.
-2. **Should Undo last through a change of room, or Sweep ask first?** Sweep doesn't ask, so a swept drawing is gone for good after a reload or a look at another room.
 
 ## The rules
 
@@ -36,7 +35,7 @@ SPEC.md leaves the rest open, and this is what was decided.
 - A refusal goes for good when the player changes the floor, asks for a hint, blows out the candle or leaves the room.
 - The score is the whole minutes until the first imp arrives, up to the night's 360. An imp that arrives on the stroke of six is too late. A room's best also counts the minutes to spare, and is set when a night is watched or skipped to its end.
 - A lost night's verdict names the imp that got there first, even if another was due in the same minute. In a dead heat, it names the one that's listed first.
-- Undo goes back 200 changes, and starts afresh in each room. It also does if another tab draws in the same room, since this one then takes that drawing. A tab that only finds out at its next change adds a new stroke to that drawing, but doesn't rub out or sweep what it hasn't shown.
+- Each room keeps its own Undo and Redo, 200 changes deep, until the page is reloaded, so Sweep doesn't ask. They start afresh in a room whose drawing another tab has changed, since this one then takes that drawing. A tab that only finds out at its next change adds a new stroke to that drawing, but doesn't rub out or sweep what it hasn't shown.
 
 ## What's proved
 
@@ -58,7 +57,8 @@ These hold for every room and every drawing. The page keeps its state in types t
 
 **Rooms and undo**
 
-- The drawing is always on the plan of the room that's being played, even after an undo or a redo. A visit to a room begins with that room's saved drawing, and nothing to undo or redo.
+- The drawing is always on the plan of the room that's being played, even after an undo or a redo. Leaving or entering a room touches no other room's Undo or Redo.
+- Coming back to a room gives just the drawing, Undo and Redo that were left there, so long as that's still the drawing that's saved. Any other visit begins with the room's saved drawing, and nothing to undo or redo. Neither begins with a refusal.
 - Undo, straight after a change, brings back just the floor from before it. Redo reverses an undo, and Undo a redo. A change leaves nothing to redo.
 
 **Saving**
@@ -100,6 +100,6 @@ Nothing checks what the sounds are like.
 
 ## The code
 
-site/src/rules has the rules, with no vars or views. site/src/paint has the pictures. Beside them, game.stet keeps the drawing in a `Visit`, hand.stet the gesture in a `Trail`, vigil.stet the night in a `Playback`, and progress.stet what's saved in a `Ledger`. The other files are the views and the rooms.
+site/src/rules has the rules, with no vars or views. site/src/paint has the pictures. Beside them, game.stet keeps the drawing in a `Visit` and the rooms that were left in a `House`, hand.stet the gesture in a `Trail`, vigil.stet the night in a `Playback`, and progress.stet what's saved in a `Ledger`. The other files are the views and the rooms.
 
 The page uses Stet's look, icons, tabs, dialog, tooltips, shortcuts and extra/undo. It leaves out toasts, since a warning has to come and go with the stroke that's being held, and not with a timer.

@@ -1,5 +1,7 @@
 import test_tabs
-import ./player { chalk_left, color_on, drag, draw, open_game, point_at, shows_chalk, text_of }
+import ./player {
+  chalk_left, color_on, drag, draw, open_game, point_at, shows_chalk, text_of, win_the_garret,
+}
 
 with test_tabs
 
@@ -84,4 +86,31 @@ test "the rag takes a stroke when it's rubbed across and back" {
   tab.click("Rag")
   draw(tab, [(30, 50), (50, 50), (30, 50)])
   expect chalk_left(tab) == "320.0 inches"
+}
+
+test "each room keeps its own Undo and Redo, until the page is reloaded" {
+  set_time_limit(120s)
+  tab = open_game()
+  win_the_garret(tab)
+  for button in ["Sweep", "Library"] { tab.click(button) }
+  expect tab.is_disabled("Undo")
+  draw(tab, [(60, 70), (70, 70)])
+  expect chalk_left(tab) == "147.0 inches"
+  steps = [
+    ("Garret", "320.0"),
+    ("Undo", "140.2"),
+    ("Undo", "198.2"),
+    ("Library", "147.0"),
+    ("Undo", "160.0"),
+    ("Garret", "198.2"),
+    ("Redo", "140.2"),
+  ]
+
+  for (button, left) in steps {
+    tab.click(button)
+    expect chalk_left(tab) == "{left} inches"
+  }
+
+  tab.reload()
+  expect chalk_left(tab) == "140.2 inches" and tab.is_disabled("Undo") and tab.is_disabled("Redo")
 }

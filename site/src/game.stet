@@ -1,12 +1,15 @@
 // The room that's being played, and the drawing on its floor.
 import ./level { Level }
 import ./progress
+import ./rules/house { House }
 import ./rules/notation { write_drawing }
 import ./rules/trail { Trail }
 import ./rules/visit { Visit }
 import ./sound
 
 pub var visit = visit_to(progress.ledger.level)
+
+var house = House()
 
 pub live level = @visit.floor.level
 pub live drawing = @visit.floor.drawing
@@ -44,7 +47,9 @@ fn visit_to(room: Level) -> Visit {
 
 pub fn enter(next: Level) {
   if next == @level { return }
-  @visit = visit_to(next)
+  progress.read_again()
+  entered = @house.enter(next, progress.ledger)
+  @house.leave(replace(edit @visit, entered))
   progress.keep_level(next)
 }
 

@@ -167,3 +167,35 @@ test "no change to the floor loses a stroke that this tab hasn't heard of" {
   tab.reload()
   expect chalk_left(tab) == expected and shows_chalk(tab, 40, 42)
 }
+
+test "a room that another tab has drawn in meanwhile has nothing to undo" {
+  set_time_limit(120s)
+  (first, second) = (open_game(), open_game())
+  draw(first, [(40, 40), (40, 80)])
+  first.click("Library")
+  draw(first, [(60, 70)])
+  draw(second, [(110, 50), (110, 60)])
+  first.click("Garret")
+  expect chalk_left(first) == "264.0 inches" and first.is_disabled("Undo")
+  for button in ["Library", "Undo"] { first.click(button) }
+  expect chalk_left(first) == "160.0 inches"
+}
+
+test "a tab comes back to another's drawing, even if it hasn't heard of it" {
+  tab = open_game()
+  for x in [20, 30] { draw(tab, [(x, 30)]) }
+  for button in ["Undo", "Library"] { tab.click(button) }
+  tab.store(:local, "progress", `{"drawings":[["garret","40,40,888"]]}`, is_heard: false)
+  tab.click("Garret")
+  expect chalk_left(tab) == "314.0 inches" and tab.is_disabled("Undo") and tab.is_disabled("Redo")
+}
+
+test "a sweep that couldn't be saved can be undone after a look at another room" {
+  tab = open_game()
+  draw(tab, [(20, 30)])
+  tab.set_storage_full(true)
+  for button in ["Sweep", "Library", "Garret"] { tab.click(button) }
+  expect chalk_left(tab) == "320.0 inches"
+  tab.click("Undo")
+  expect chalk_left(tab) == "317.0 inches"
+}
