@@ -87,3 +87,15 @@ test "holding the key that blows out the candle doesn't skip the night" {
   tab.key_repeat("b")
   expect tab.is_visible("Skip to the end")
 }
+
+test "a double click moves the night on by just one step" {
+  set_time_limit(120s)
+  tab = open_game()
+  win_the_garret(tab)
+  tab.double_click("Blow out the candle")
+  expect tab.is_visible("Skip to the end") and tab.count(css(".verdict, #best")) == 0
+  tab.double_click("Skip to the end")
+  expect tab.has_text(css(".verdict"), "with 62 minutes to spare")
+  tab.double_click("Back to the drawing")
+  expect tab.is_visible("Blow out the candle") and chalk_left(tab) == "140.2 inches"
+}
