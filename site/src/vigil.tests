@@ -99,3 +99,38 @@ test "a double click moves the night on by just one step" {
   tab.double_click("Back to the drawing")
   expect tab.is_visible("Blow out the candle") and chalk_left(tab) == "140.2 inches"
 }
+
+test "a double click does what one click does, wherever its second half lands" {
+  set_time_limit(120s)
+  tab = open_game()
+  tab.resize(each(1280, 390), 800)
+  (button, phases_before) = each(
+    ("Blow out the candle", 0),
+    ("Skip to the end", 1),
+    ("Back to the drawing", 2),
+    ("On to the Scullery", 2),
+  )
+
+  // The Garret is won, and the Scullery has a dot that a stray click could sweep.
+  walls = "56,15,{"8".repeat(65)}{"6".repeat(50)}{"8".repeat(10)} 126,90,{"2".repeat(60)}"
+  saved = `{"drawings":[["scullery","110,60,"],["garret","` + walls + `"]]}`
+  var outcomes = List<(Text, Text, Text?)>()
+  for is_double in [false, true] {
+    tab.store(:local, "progress", saved, is_heard: false)
+    tab.reload()
+    for _ in 0..phases_before { tab.press("b") }
+    if is_double { tab.double_click(button) } else { tab.click(button) }
+    outcomes.push((text_of(tab, ".panel"), text_of(tab, ":focus"), tab.stored(:local, "progress")))
+  }
+
+  expect outcomes[1] == outcomes[0]
+}
+
+test "other buttons still count both halves of a double click, and Enter counts every press" {
+  tab = open_game()
+  for x in [20, 30] { draw(tab, [(x, 30)]) }
+  tab.click("Blow out the candle")
+  for _ in 0..2 { tab.press("enter") }
+  tab.double_click("Undo")
+  expect chalk_left(tab) == "320.0 inches" and text_of(tab, "#best") == "Best: 88"
+}
