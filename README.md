@@ -34,6 +34,7 @@ SPEC.md leaves the rest open, and this is what was decided.
 - A refusal names the widest imp that the stroke would seal out, and asks for a gap of that imp's width. If the stroke's chalk would lie under an imp of that name as it stands in its hole, it asks for more room round the mousehole instead. The warning while the stroke is held names the same imp.
 - A refusal goes for good when the player changes the floor, asks for a hint, blows out the candle or leaves the room.
 - The score is the whole minutes until the first imp arrives, up to the night's 360. An imp that arrives on the stroke of six is too late. A room's best also counts the minutes to spare, and is set when a night is watched or skipped to its end.
+- A double click on a button that moves the night along, or on to the next room, counts as one click, wherever its second half lands. So does any longer run of quick clicks.
 - A lost night's verdict names the imp that got there first, even if another was due in the same minute. In a dead heat, it names the one that's listed first.
 - Each room keeps its own Undo and Redo, 200 changes deep, until the page is reloaded, so Sweep doesn't ask. They start afresh in a room whose drawing another tab has changed, since this one then takes that drawing. A tab that only finds out at its next change adds a new stroke to that drawing, but doesn't rub out or sweep what it hasn't shown.
 
