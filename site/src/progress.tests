@@ -199,3 +199,32 @@ test "a sweep that couldn't be saved can be undone after a look at another room"
   tab.click("Undo")
   expect chalk_left(tab) == "317.0 inches"
 }
+
+test "saved entries that can't be read are passed over, and the rest are kept" {
+  set_time_limit(120s)
+  tab = open_game()
+  drawings = `"drawings":[["attic","40,40,888"],["library","60,70,6666666666 60,76,"]]`
+  bests = `"best_arrivals":[["garret",-5],["study","x"],["library",400]]`
+  tab.store(:local, "progress", `{"level":"library",` + "{drawings},{bests}}")
+  tab.reload()
+  expect chalk_left(tab) == "144.0 inches" and text_of(tab, "#best") == "Best: 360 + 40"
+  for room in ["Study", "Garret"] {
+    tab.click(room)
+    expect tab.count(css("#best")) == 0
+  }
+
+  draw(tab, [(40, 40), (40, 80)])
+  tab.reload()
+  expect chalk_left(tab) == "277.0 inches"
+  tab.click("Library")
+  expect chalk_left(tab) == "144.0 inches" and text_of(tab, "#best") == "Best: 360 + 40"
+}
+
+test "saved text that isn't JSON gives a fresh start" {
+  tab = open_game()
+  cut_short = `{"level":"library","drawings":[["garret","40,40,888"]]`
+  tab.store(:local, "progress", cut_short)
+  tab.reload()
+  draw(tab, [(20, 30)])
+  expect chalk_left(tab) == "317.0 inches" and tab.stored(:local, "progress.unread") == cut_short
+}
