@@ -2,9 +2,9 @@
 import storage
 import ./level { Level }
 import ./rules/floor { Floor }
-import ./rules/ledger { Ledger }
+import ./rules/ledger { Ledger, read_ledger }
 
-live saved = storage.slot("progress", Ledger())
+live saved = storage.slot("progress", Ledger(), from_text: read_ledger)
 
 pub live ledger = @saved.value
 

@@ -23,6 +23,8 @@ spec fn Ledger.keeps_the_bests_of(self, earlier: Ledger) -> Bool {
 
 pub fn Ledger.new() -> Ledger { Ledger {} }
 
+pub fn read_ledger(text: Str) -> Ledger? { json.try_decode<Ledger>(text) }
+
 pub fn Ledger.text_in(self, level: Level) -> Text { @drawings.get(level) else "" }
 
 pub fn Ledger.floor_in(self, level: Level) -> Floor {

@@ -1,0 +1,64 @@
+import sim
+
+// Each of these is JSON, but isn't a room, a drawing or a best.
+const junk: List<Text> = [
+  "null",
+  "true",
+  "-1",
+  "0.5",
+  "1e999",
+  "[]",
+  `["garret"]`,
+  `["attic",7]`,
+  `["attic","40,40,"]`,
+  `["garret",7,7]`,
+  `["\ud800"]`,
+  `{"twice":1,"twice":2}`,
+  "[".repeat(300) + "]".repeat(300),
+]
+
+fn ledger_of(level: Level, rooms: [(Level, Text, u16)]) -> Ledger {
+  Ledger {
+    level,
+    drawings: Map.of(rooms, ((room, drawing, _)) => (room, drawing)),
+    best_arrivals: Map.of(rooms, ((room, _, best)) => (room, Int(best))),
+  }
+}
+
+// The entries as a JSON list. Round each one is the junk, by itself and as every room's value.
+fn littered<T: Json>(entries: Map<Level, T>, bad: Str) -> Text {
+  litter = "{bad},{Level.all.map(level => "[{json.encode(level)},{bad}]").join(",")}"
+  kept = entries.map((level, value) => ",[{json.encode(level)},{json.encode(value)}],{litter}")
+  "[{litter}{kept.join("")}]"
+}
+
+test "a ledger reads back as it was saved" (level: Level, rooms: List<(Level, Text, u16)>) {
+  ledger = ledger_of(level, rooms)
+  expect read_ledger(json.encode(ledger)) == ledger
+}
+
+test "no bad entry costs a good one anything" (level: Level, rooms: List<(Level, Text, u16)>) {
+  ledger = ledger_of(level, rooms)
+  bad = junk[Sim.below(junk.size)]
+  text = json.object()
+    .put("level", level)
+    .raw("drawings", littered(ledger.drawings, bad))
+    .raw("best_arrivals", littered(ledger.best_arrivals, bad))
+    .finish()
+  expect read_ledger(text) == ledger
+}
+
+test "a whole part that can't be read costs the other parts nothing" {
+  ledger = ledger_of(:study, [(:library, "60,76,", 0)])
+  (part, expected) = each(
+    (`"study"`, Ledger { ..ledger, level: :garret }),
+    (`[["library","60,76,"]]`, Ledger { ..ledger, drawings: Map() }),
+    (`[["library",0]]`, Ledger { ..ledger, best_arrivals: Map() }),
+  )
+
+  for bad in junk + [`"attic"`] {
+    expect read_ledger(json.encode(ledger).replace(part, bad)) == expected
+  }
+}
+
+expect read_ledger(each("", "nonsense", `{"level":"study"`)) is none
