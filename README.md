@@ -11,12 +11,6 @@ Drag on the floor to draw, and the imps' routes and your score follow as you go.
 
 It's written in Stet, whose pages are experimental. It has only been tried in Chromium.
 
-## Questions for the owner
-
-SPEC.md doesn't settle these, and each can cost a player some work.
-
-1. **Should each room be saved by itself?** All six share one saved value. If two tabs save within a few milliseconds, one change may be lost, even in different rooms. If any part of that JSON can't be read, every room and best starts afresh without a word, though the old text is kept under the key "progress.unread". A value for each room would confine both to one room, but what players have saved would have to be moved.
-
 ## The rules
 
 1. Each imp takes a shortest route on the room's grid, for its own width.
@@ -37,6 +31,8 @@ SPEC.md leaves the rest open, and this is what was decided.
 - A double click on a button that moves the night along, or on to the next room, counts as one click, wherever its second half lands. So does any longer run of quick clicks.
 - A lost night's verdict names the imp that got there first, even if another was due in the same minute. In a dead heat, it names the one that's listed first.
 - Each room keeps its own Undo and Redo, 200 changes deep, until the page is reloaded, so Sweep doesn't ask. They start afresh in a room whose drawing another tab has changed, since this one then takes that drawing. A tab that only finds out at its next change adds a new stroke to that drawing, but doesn't rub out or sweep what it hasn't shown.
+- Each saved drawing, each best and the latest room is read by itself. One that names an unknown room or can't be read is passed over, as is a best below 0. If a room is listed twice, the last entry that can be read counts. Text that isn't a JSON object gives a fresh start, and is kept under the key "progress.unread".
+- All six rooms share one saved value. So if two tabs save within a few milliseconds, one change may be lost, even in different rooms.
 
 ## What's proved
 
@@ -70,7 +66,7 @@ These hold for every room and every drawing. The page keeps its state in types t
 - Apart from the sound switch, the page saves only through the three functions in progress.stet, and only the function that ends a night calls the one for a best. The compiler checks both. That each of the three just calls the ledger's method is only tested.
 - A tab reads what's saved again before it saves a drawing. That it then keeps another tab's strokes is only tested.
 
-These stop at the browser's storage. If two tabs save within a few milliseconds, one change may be lost, and saved JSON that can't be read gives a fresh start.
+These stop at the JSON and the browser's storage, which are only tested.
 
 **The night**
 
@@ -95,7 +91,8 @@ The proofs are about calls that return, so they don't say that a search ends, or
 - What the page shows: its figures, the rest of its words, how fast the night passes, an imp's place between two steps, and sample pixels of the furniture, chalk, routes and imps.
 - Long runs of changes, undos and redos, which are compared with a plain list of versions, and that they stay in the room.
 - That every change is saved, and that the night that's playing belongs to the drawing on the floor and has ended before its verdict shows. These are checked after every event in every page test.
-- The JSON that's saved, reloading, two tabs at once, and gestures that are interrupted.
+- That the saved JSON reads back, and that a bad entry in it costs the others nothing. Both are tried on generated ledgers.
+- Reloading, two tabs at once, double clicks, when a refusal goes, and gestures that are interrupted.
 
 Nothing checks what the sounds are like.
 

@@ -216,7 +216,7 @@ test "saved entries that can't be read are passed over, and the rest are kept" {
   draw(tab, [(40, 40), (40, 80)])
   tab.reload()
   expect chalk_left(tab) == "277.0 inches"
-  tab.click("Library")
+  tab.click("Library (survived)")
   expect chalk_left(tab) == "144.0 inches" and text_of(tab, "#best") == "Best: 360 + 40"
 }
 

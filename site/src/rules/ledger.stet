@@ -23,7 +23,35 @@ spec fn Ledger.keeps_the_bests_of(self, earlier: Ledger) -> Bool {
 
 pub fn Ledger.new() -> Ledger { Ledger {} }
 
-pub fn read_ledger(text: Str) -> Ledger? { json.try_decode<Ledger>(text) }
+// The text may have been changed by anyone. This is none if it isn't a JSON object.
+pub fn read_ledger(text: Str) -> Ledger? {
+  whole = json.try_decode<Ledger>(text) else return salvage(text)
+  if whole.best_arrivals.values().all(is_a_best) { whole } else { salvage(text) }
+}
+
+fn is_a_best(minutes: Int) -> Bool { minutes >= 0 }
+
+// Reads each entry by itself, and passes over those that can't be read.
+fn salvage(text: Str) -> Ledger? {
+  options = json.Options { allow_duplicates: true, keep_deeper_raw: true }
+  saved = json.parse_with(text, options) catch _ { return none }
+  if saved.root().as_object() is none { return none }
+  Ledger {
+    level: saved.at("level").decode<Level>() catch _ { :garret },
+    drawings: readable_entries<Text>(saved.at("drawings"), _ => true),
+    best_arrivals: readable_entries<Int>(saved.at("best_arrivals"), is_a_best),
+  }
+}
+
+fn readable_entries<T: Json + Owned>(list: json.Node, is_valid: fn(T) -> Bool) -> Map<Level, T> {
+  var entries = Map<Level, T>()
+  for item in list.as_list() else json.no_items {
+    (level, value) = item.decode<(Level, T)>() catch _ { continue }
+    if is_valid(value) { entries[level] = value }
+  }
+
+  entries
+}
 
 pub fn Ledger.text_in(self, level: Level) -> Text { @drawings.get(level) else "" }
 

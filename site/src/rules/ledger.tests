@@ -62,3 +62,8 @@ test "a whole part that can't be read costs the other parts nothing" {
 }
 
 expect read_ledger(each("", "nonsense", `{"level":"study"`)) is none
+
+test "a best below 0 is passed over, even if nothing else is wrong" {
+  ledger = read_ledger(`{"best_arrivals":[["garret",-1],["study",0]]}`) else panic("unread")
+  expect ledger.best_in(:garret) is none and ledger.best_in(:study) == 0
+}
