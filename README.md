@@ -31,7 +31,7 @@ SPEC.md leaves the rest open, and this is what was decided.
 - A double click on a button that moves the night along, or on to the next room, counts as one click, wherever its second half lands. So does any longer run of quick clicks.
 - A lost night's verdict names the imp that got there first, even if another was due in the same minute. In a dead heat, it names the one that's listed first.
 - Each room keeps its own Undo and Redo, 200 changes deep, until the page is reloaded, so Sweep doesn't ask. They start afresh in a room whose drawing another tab has changed, since this one then takes that drawing. A tab that only finds out at its next change adds a new stroke to that drawing, but doesn't rub out or sweep what it hasn't shown.
-- Each saved drawing, each best and the latest room is read by itself. One that names an unknown room or can't be read is passed over, as is a best below 0. If a room is listed twice, the last entry that can be read counts. Text that isn't a JSON object gives a fresh start, and is kept under the key "progress.unread".
+- Each saved drawing, each best and the latest room is read by itself. One that names an unknown room or can't be read is passed over, as is a best below 0, and the next save keeps the old text under the key "progress.replaced". If a room is listed twice, the last entry that can be read counts. Text that isn't a JSON object gives a fresh start, and is kept under the key "progress.unread".
 - All six rooms share one saved value. So if two tabs save within a few milliseconds, one change may be lost, even in different rooms.
 
 ## What's proved
@@ -84,13 +84,13 @@ The proofs are about calls that return, so they don't say that a search ends, or
 
 ## What's only tested
 
-- The definitions that the claims share with the code: the shapes of the furniture, which cells are neighbors or bare floor, what counts as a shake, the imps' paces, a stroke's extra 3 inches, and how a time is written. Routes are also compared with a plain search that has its own discs and steps.
+- The definitions that the claims share with the code: the shapes of the furniture, which cells are neighbors or bare floor, what counts as a shake, whether a drawing is still the one that's saved, the imps' paces, a stroke's extra 3 inches, and how a time is written. Routes are also compared with a plain search that has its own discs and steps.
 - That each room can be won with its chalk, by drawing its hints.
 - That a ring or a wall is drawn once it has the gap that its refusal asked for. The gap still has to be where the imps can get to it.
 - Turning a pointer's or a key's moves into cells, that a line is straight and a shaky one is smoothed, and that the rag prefers the nearest stroke.
 - What the page shows: its figures, the rest of its words, how fast the night passes, an imp's place between two steps, and sample pixels of the furniture, chalk, routes and imps.
-- Long runs of changes, undos and redos, which are compared with a plain list of versions, and that they stay in the room.
-- That every change is saved, and that the night that's playing belongs to the drawing on the floor and has ended before its verdict shows. These are checked after every event in every page test.
+- Long runs of changes, undos and redos, which are compared with a plain list of versions, and that they stay in the room. So is that the page puts each room's Undo away as it leaves, and asks for it on coming back.
+- That every change is saved, that the line that's held ends under the hand, and that the night that's playing belongs to the drawing on the floor and has ended before its verdict shows. These are checked after every event in every page test.
 - That the saved JSON reads back, and that a bad entry in it costs the others nothing. Both are tried on generated ledgers.
 - Reloading, two tabs at once, double clicks, when a refusal goes, and gestures that are interrupted.
 

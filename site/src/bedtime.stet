@@ -65,7 +65,11 @@ pub view Bedtime() {
     <button class="primary" on.click={click(:enter(next))}>"On to the {next.title}"</button>
   }
 
-  <button class.primary={vigil.phase != :night and @onward is none} on.mount={watch_for_double_clicks()} on.click={click(:go_on)}>
+  <button
+    class.primary={vigil.phase != :night and @onward is none}
+    on.mount={watch_for_double_clicks()}
+    on.click={click(:go_on)}
+  >
     match vigil.phase {
       :evening => { <Icon name={icons.moon}/> "Blow out the candle" }
       :night => { <Icon name={icons.fast_forward}/> "Skip to the end" }
