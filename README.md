@@ -2,7 +2,7 @@
 
 A drawing puzzle for the browser. An apprentice's chalk circle only works if it has an opening, so you can't keep the imps out. Draw curls and baffles that join up with the furniture, until their shortest way to the bed lasts from midnight to dawn.
 
-Drag on the floor to draw, and the imps' routes and your score follow as you go. The ruler draws straight lines, and the rag rubs a stroke out. Then blow out the candle and watch the night. There are six rooms, each with hints, and the browser keeps your drawings. A finger or the keyboard works too, and the ? button lists the keys.
+Drag on the floor to draw, and the imps' routes and your score follow as you go. The ruler draws straight lines, and the rag rubs a stroke out. Then blow out the candle and watch the night. There are six rooms, each with hints, and the browser keeps your drawings. You can also furnish a Spare Room of your own, and send it to a friend as a dare. A finger or the keyboard works too, and the ? button lists the keys.
 
     stet run --watch                  # serves it at http://127.0.0.1:8080
     stet prove --thorough             # proves the claims
@@ -32,7 +32,30 @@ SPEC.md leaves the rest open, and this is what was decided.
 - A lost night's verdict names the imp that got there first, even if another was due in the same minute. In a dead heat, it names the one that's listed first.
 - Each room keeps its own Undo and Redo, 200 changes deep, until the page is reloaded, so Sweep doesn't ask. They start afresh in a room whose drawing another tab has changed, since this one then takes that drawing. A tab that only finds out at its next change adds a new stroke to that drawing, but doesn't rub out or sweep what it hasn't shown.
 - Each saved drawing, each best and the latest room is read by itself. One that names an unknown room or can't be read is passed over, as is a best below 0, and the next save keeps the old text under the key "progress.replaced". If a room is listed twice, the last entry that can be read counts. Text that isn't a JSON object gives a fresh start, and is kept under the key "progress.unread".
-- All six rooms share one saved value. So if two tabs save within a few milliseconds, one change may be lost, even in different rooms.
+- All the rooms share one saved value. So if two tabs save within a few milliseconds, one change may be lost, even in different rooms.
+
+### The Spare Room
+
+It starts with the Garret's bed, Grub and 320 inches, and has no hints. While the candle is lit, Furnish changes its *layout*: the furniture, the bed's place, the mouseholes and the chalk. The strokes stay, and each change is one step of Undo. A refused change does nothing, and gets the first reason that applies:
+
+1. It breaks a limit: sides of 8 to 60 inches, 30 pieces, 1 to 4 imps, 20 to 600 whole inches of chalk.
+2. Something would leave the floor, or two things would share a cell: pieces, the bed, or the bodies of imps in their holes.
+3. It would cover chalk, or uncover floor that a stroke passed over. Every such stroke turns red. A new imp that would stand on chalk counts as covering it.
+4. The strokes cost more than the new chalk.
+5. With the strokes there, it would seal an imp out. The widest is named.
+
+- A round piece takes the shorter side of the box that's dragged, at its top left. An imp stands at the nearest cell on the outline from (8,8) to (151,111), and the top or bottom wins a tie.
+- A change that leaves the layout as it was is no step of Undo. Leaving the room, blowing out the candle or taking up a drawing tool ends the furnishing.
+- The room keeps one best, with the layout that earned it. That best and its sun show only in that layout, and a night in another replaces it. The order in which things were put down makes no difference to a layout.
+- A saved layout that can't be read, or that breaks a rule by itself, is passed over with its drawing. If the layout is sound and a saved stroke is refused in it, just that stroke is left out, as in any room.
+- "On to the …" and "an apprentice no longer" count only the first six rooms, and show only in them.
+
+### Dares
+
+- "Copy a dare" is enabled while the Spare Room's drawing lasts until dawn. The link ends in `#dare=` and then the layout and the strokes, as JSON in URL-safe base64. It shows for as long as the room is as it was copied.
+- Opening it shows the Guest Room, with that layout and a clean floor. The sender's strokes are its hints, and the time to beat is worked out from them. Only more whole minutes to spare beat it.
+- The Guest Room keeps its drawing and best until a dare with another layout or other strokes replaces it. A stroke or a night that another tab was in the middle of doesn't count toward the new dare.
+- A link that can't be read, breaks a rule of furnishing or drawing, or doesn't last until dawn is smudged, and changes nothing. The line under the room says so until the player next does something. Smudged or not, the dare leaves the address.
 
 ## What's proved
 
