@@ -123,3 +123,6 @@ pub const study = Plan {
     piece(:barrel, 141, 101, 14, 14),
   ],
 }
+
+// The Spare Room, until it's furnished.
+pub const bare_room = Plan { ..garret, furniture: [] }

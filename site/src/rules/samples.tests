@@ -1,7 +1,8 @@
-// A room that's plain enough to work out by hand.
+// Rooms that are plain enough to work out by hand.
+import ../plans { bare_room }
 import ./grid { Area, Cell }
 import ./imp { Imp }
-import ./plan { Piece, Plan }
+import ./plan { Kind, Piece, Plan }
 import ./route { Route }
 
 pub const needle = Imp { breed: :needle, hole: Cell(10, 60) }
@@ -20,3 +21,9 @@ pub fn routes_of(needle_length: Int, lummox_length: Int) -> List<Route> {
     Route { imp: lummox, cells: [], length: lummox_length },
   ]
 }
+
+pub fn piece(kind: Kind, left: Int, top: Int, width: u8, height: u8) -> Piece {
+  Piece { kind, area: Area(left, top, width, height) }
+}
+
+pub fn room_with(furniture: List<Piece>) -> Plan { Plan { ..bare_room, furniture } }
