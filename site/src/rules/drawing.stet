@@ -37,7 +37,7 @@ pub type Drawing {
     stroke.is_made_in(@room.plan) and not stroke.marks.is_empty()
   }
 
-spec fn marks_in(strokes: [Stroke]) -> [Cell] { strokes.flat_map(stroke => stroke.marks) }
+pub spec fn marks_in(strokes: [Stroke]) -> [Cell] { strokes.flat_map(stroke => stroke.marks) }
 
 // One of these marks is under the body of an imp of this breed, as it stands in its hole.
 spec fn is_in_a_hole(plan: Plan, marks: [Cell], breed: Breed) -> Bool {
@@ -57,6 +57,26 @@ pub fn Drawing.new(plan: Plan) -> Drawing {
   room = Room(plan)
   :open(routes) = room.passage([]) else panic("this room's furniture seals an imp out")
   Drawing { room: Frozen.of(room), strokes: [], chalk_left: plan.chalk, routes }
+}
+
+// A floor that has all of these strokes at once, which takes one search however many there are.
+pub fn drawing_with(plan: Plan, take strokes: List<Stroke>) -> Trial {
+  spec cost = old strokes.sum(stroke => stroke.cost)
+  proved require every stroke in strokes { stroke.is_made_in(plan) and not stroke.marks.is_empty() }
+  claim match result {
+    :allowed(drawing) => drawing.room.plan == plan and drawing.strokes == old strokes
+    :refused(:too_little_chalk) => cost > plan.chalk
+    :refused(:seals_out(imp)) => cost <= plan.chalk and Room(plan).is_widest_sealed_out(marks_in(old strokes), imp)
+    :refused(_) => false
+  }
+
+  chalk_left = Int(plan.chalk) - strokes.sum(stroke => stroke.cost)
+  if chalk_left < 0 { return :refused(:too_little_chalk) }
+  room = Room(plan)
+  match room.passage(strokes.flat_map(stroke => stroke.marks)) {
+    :sealed_to(imp) => :refused(:seals_out(imp))
+    :open(routes) => :allowed(Drawing { room: Frozen.of(room), strokes, chalk_left, routes })
+  }
 }
 
 // None of the refusals applies to this stroke.

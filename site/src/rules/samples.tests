@@ -1,9 +1,11 @@
 // Rooms that are plain enough to work out by hand.
 import ../plans { bare_room }
+import ./drawing { Drawing }
 import ./grid { Area, Cell }
 import ./imp { Imp }
 import ./plan { Kind, Piece, Plan }
 import ./route { Route }
+import ./trail { trail_through }
 
 pub const needle = Imp { breed: :needle, hole: Cell(10, 60) }
 pub const lummox = Imp { breed: :lummox, hole: Cell(20, 60) }
@@ -27,3 +29,17 @@ pub fn piece(kind: Kind, left: Int, top: Int, width: u8, height: u8) -> Piece {
 }
 
 pub fn room_with(furniture: List<Piece>) -> Plan { Plan { ..bare_room, furniture } }
+
+pub const maze_room = room_with([
+  piece(:wardrobe, 30, 4, 30, 14),
+  piece(:chest, 108, 20, 22, 13),
+  piece(:desk, 104, 88, 30, 16),
+])
+
+// This leaves 140.2 inches, and Grub is due at 7:02 am.
+pub fn maze() -> Drawing {
+  var drawing = Drawing(maze_room)
+  drawing.draw(trail_through([Cell(56, 15), Cell(56, 80), Cell(106, 80), Cell(106, 90)]))
+  drawing.draw(trail_through([Cell(126, 90), Cell(126, 30)]))
+  drawing
+}
