@@ -3,7 +3,7 @@ import browser
 import icons { Icon }
 import ./commands { Order, run }
 import ./game
-import ./level { Level }
+import ./level { lessons }
 import ./progress
 import ./rules/night { clock_time }
 import ./vigil
@@ -24,7 +24,8 @@ pub view Verdict() {
     <h3>{@headline}</h3>
     <p>{verdict(game.drawing.routes)}</p>
     if game.drawing.lasts_until_dawn()
-        and Level.all.all(level => progress.ledger.has_survived(level)) {
+        and game.level.is_lesson()
+        and lessons.all(level => progress.ledger.has_survived(level)) {
       <p>"You've seen the dawn in every room. You're an apprentice no longer."</p>
     }
   </section>

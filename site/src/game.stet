@@ -2,7 +2,6 @@
 import ./level { Level }
 import ./progress
 import ./rules/house { House }
-import ./rules/notation { write_drawing }
 import ./rules/trail { Trail }
 import ./rules/visit { Visit }
 import ./sound
@@ -13,27 +12,28 @@ var house = House()
 
 pub live level = @visit.floor.level
 pub live drawing = @visit.floor.drawing
+pub live plan = @drawing.room.plan
 
-live saved_text = progress.ledger.text_in(@level)
+live saved = progress.ledger.entry_in(@level)
 
-// Whatever has been drawn, rubbed out, undone or redone has been saved.
+// Whatever has been drawn, rubbed out, furnished, undone or redone has been saved.
 tested claim if @visit.history.can_undo() or @visit.history.can_redo() {
-  @saved_text == write_drawing(@drawing)
+  @saved == @visit.floor.entry()
 }
 
-// If another tab draws in this room, this one follows it, so that neither undoes the other's work.
+// If another tab changes this room, this one follows it, so that neither undoes the other's work.
 task follow_other_tabs {
-  restart on @saved_text
+  restart on @saved
 
-  if @saved_text != write_drawing(@drawing) { @visit = visit_to(@level) }
+  if @saved != @visit.floor.entry() { @visit = visit_to(@level) }
 }
 
 // A tab that was busy or asleep may not have heard of another's save. Returns true if that has
-// changed this room's drawing, in which case Undo starts afresh.
+// changed this room, in which case Undo starts afresh.
 fn catch_up() -> ignorable Bool {
-  known = @saved_text
+  known = @saved
   progress.read_again()
-  if @saved_text == known { return false }
+  if @saved == known { return false }
   @visit = visit_to(@level)
   true
 }

@@ -31,6 +31,7 @@ pub fn hide() { @times_asked = 0 }
 pub view HintButton() {
   live are_all_shown = @count == @trails.size
 
+  if @trails.is_empty() { return }
   <button class="ghost" on.click={run(if @are_all_shown { :hide_hints } else { :hint })}>
     <Icon name={icons.book_open}/>
     if @are_all_shown {

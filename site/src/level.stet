@@ -1,6 +1,7 @@
-// The six rooms that the apprentice is put to bed in.
+// The rooms that the apprentice is put to bed in.
 import json { Json }
 import ./plans
+import ./rules/layout { flaw_in }
 import ./rules/plan { Plan }
 
 pub type Flooring = boards | flagstones
@@ -12,12 +13,23 @@ pub table Level | title: Str   | flooring: Flooring | hue: Int {
   undercroft    | "Undercroft" | :flagstones        | 225
   glasshouse    | "Glasshouse" | :flagstones        | 165
   study         | "Study"      | :boards            | 285
+  spare         | "Spare Room" | :boards            | 200
 }
 
 pub Level is Json
 
-pub fn Level.next(self) -> Level? { Level.all.get(Int(self) + 1) }
+// The six rooms of the apprenticeship, whose plans never change.
+pub const lessons: List<Level> = [:garret, :scullery, :library, :undercroft, :glasshouse, :study]
 
+pub fn Level.is_lesson(self) -> Bool { lessons.has(self) }
+
+pub fn Level.next(self) -> Level? { lessons.get(Int(self) + 1) }
+
+pub spec fn Level.admits(self, plan: Plan) -> Bool {
+  if @is_lesson() { plan == plan_of(self) } else { flaw_in(plan) is none }
+}
+
+// The plan that a room starts with.
 pub table plan_of(level: Level) -> Plan {
   :garret     => plans.garret
   :scullery   => plans.scullery
@@ -25,6 +37,7 @@ pub table plan_of(level: Level) -> Plan {
   :undercroft => plans.undercroft
   :glasshouse => plans.glasshouse
   :study      => plans.study
+  :spare      => plans.bare_room
 }
 
 pub table story_of(level: Level) -> Str {
@@ -34,4 +47,5 @@ pub table story_of(level: Level) -> Str {
   :undercroft => "There's little chalk, and only fat imps. To them, a few well-placed dots are as good as a wall."
   :glasshouse => "They come from three sides, and there's nothing to build on but flowerpots."
   :study      => "Your master is away, and every imp in the house knows it."
+  :spare      => "This room is yours to furnish. Make it last until dawn, then dare a friend to sleep in it."
 }

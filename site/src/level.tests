@@ -17,3 +17,7 @@ test "the furniture stands on the floor, clear of the bed and of each other" {
     }
   }
 }
+
+expect Level.glasshouse.next() == :study
+  and Level.study.next() is none
+  and Level.spare.next() is none

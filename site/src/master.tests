@@ -1,4 +1,4 @@
-import ./level { plan_of }
+import ./level { lessons, plan_of }
 import ./rules/drawing { Drawing }
 import ./rules/night { minutes_on }
 
@@ -10,10 +10,11 @@ table arrivals_in(level: Level) -> List<Int> {
   :undercroft => [412, 391]
   :glasshouse => [656, 490, 403]
   :study      => [373, 386, 405, 670]
+  else        => []
 }
 
-test "every room can be won with its own chalk, by following the hints" {
-  level = Level.all[each(0..Level.all.size)]
+test "each of the six rooms can be won with its own chalk, by following the hints" {
+  level = lessons[each(0..lessons.size)]
   var drawing = Drawing(plan_of(level))
   for trail in masters_trails(level) { drawing.draw(trail) }
   expect drawing.lasts_until_dawn()

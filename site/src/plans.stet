@@ -1,6 +1,7 @@
 // Where everything stands in each room.
 import ./rules/grid { Area, Cell, Column, Row }
 import ./rules/imp { Breed, Imp }
+import ./rules/layout { Layout }
 import ./rules/plan { Kind, Piece, Plan }
 
 fn piece(kind: Kind, left: Column, top: Row, width: u8, height: u8) -> Piece {
@@ -125,4 +126,4 @@ pub const study = Plan {
 }
 
 // The Spare Room, until it's furnished.
-pub const bare_room = Plan { ..garret, furniture: [] }
+pub const bare_room: Layout = Plan { ..garret, furniture: [] }

@@ -228,3 +228,19 @@ test "saved text that isn't JSON gives a fresh start" {
   draw(tab, [(20, 30)])
   expect chalk_left(tab) == "317.0 inches" and tab.stored(:local, "progress.unread") == cut_short
 }
+
+test "a save from before the Spare Room opens, and the Spare Room is bare" {
+  tab = open_game()
+  drawings = `"drawings":[["library","60,70,6666666666 60,76,"]]`
+  tab.store(
+    :local,
+    "progress",
+    `{"level":"library",` + drawings + `,"best_arrivals":[["library",400]]}`,
+  )
+  tab.reload()
+  expect chalk_left(tab) == "144.0 inches" and text_of(tab, "#best") == "Best: 360 + 40"
+  expect tab.count(css("[role=tab]")) == 7 and tab.is_visible("Peek at your master's notes")
+  tab.click("Spare Room")
+  expect text_of(tab, "#score") == "88 of 360 minutes" and chalk_left(tab) == "320.0 inches"
+  expect not tab.is_visible("Peek at your master's notes")
+}

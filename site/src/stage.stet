@@ -14,15 +14,18 @@ pub view Stage() {
   var pointer: Int? = none
 
   task show_scenery {
-    restart on game.level
+    restart on game.level, game.plan
 
     await next_draw()
-    if clean_pen(document.element("canvas#scenery")) is some(pen) { paint_scenery(pen, game.level) }
+    if clean_pen(document.element("canvas#scenery")) is some(pen) {
+      paint_scenery(pen, game.level, game.plan)
+    }
   }
 
   task show_chalk {
     restart on game.drawing.strokes,
       game.level,
+      game.plan,
       hand.trail,
       hand.stroke_under_rag,
       hints.shown,

@@ -1,10 +1,10 @@
-// The parts of a room that never move.
+// The parts of a room that only move when it's furnished.
 import browser
 import math { pi }
 import random
-import ../level { Level, plan_of }
+import ../level { Level }
 import ../rules/grid { Cell, columns, rows }
-import ../rules/plan { wall }
+import ../rules/plan { Plan, wall }
 import ./bed { paint_bed }
 import ./furniture { paint_piece }
 import ./pen { Pen, Point, box, disc, glow, middle_of, outline, placed, shape }
@@ -13,8 +13,7 @@ const width = F64(columns)
 const height = F64(rows)
 const thickness = F64(wall)
 
-pub fn paint_scenery(pen: Pen, level: Level) {
-  plan = plan_of(level)
+pub fn paint_scenery(pen: Pen, level: Level, plan: Plan) {
   var rng = random.new(level.hue)
   box(pen, "#120c10", 0.0, 0.0, width, height)
   match level.flooring {

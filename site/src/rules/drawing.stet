@@ -66,7 +66,8 @@ pub fn drawing_with(plan: Plan, take strokes: List<Stroke>) -> Trial {
   claim match result {
     :allowed(drawing) => drawing.room.plan == plan and drawing.strokes == old strokes
     :refused(:too_little_chalk) => cost > plan.chalk
-    :refused(:seals_out(imp)) => cost <= plan.chalk and Room(plan).is_widest_sealed_out(marks_in(old strokes), imp)
+    :refused(:seals_out(imp)) =>
+      cost <= plan.chalk and Room(plan).is_widest_sealed_out(marks_in(old strokes), imp)
     :refused(_) => false
   }
 

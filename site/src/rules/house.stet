@@ -1,7 +1,6 @@
 // The rooms that the player has left, each of which keeps its Undo and Redo.
 import ../level { Level }
 import ./ledger { Ledger }
-import ./notation { write_drawing }
 import ./visit { Visit }
 
 pub type House { visits: Map<Level, Visit> }
@@ -19,7 +18,7 @@ pub fn House.leave(edit self, take visit: Visit) {
   @visits[room] = visit
 }
 
-// Goes on with the last visit to this room, unless another tab has changed its drawing since.
+// Goes on with the last visit to this room, unless another tab has changed it since.
 pub fn House.enter(edit self, level: Level, ledger: Ledger) -> Visit {
   claim result.floor.level == level and result.refusal is none
   claim if (old @visits).get(level) is some(last) and is_saved(last, ledger) {
@@ -37,7 +36,7 @@ pub fn House.enter(edit self, level: Level, ledger: Ledger) -> Visit {
 }
 
 fn is_saved(visit: Visit, ledger: Ledger) -> Bool {
-  ledger.text_in(visit.floor.level) == write_drawing(visit.floor.drawing)
+  ledger.entry_in(visit.floor.level) == visit.floor.entry()
 }
 
 // The drawing is the same, and so is all that Undo and Redo would do.

@@ -1,23 +1,40 @@
-// What's kept between visits: the latest room, and each room's drawing and best night.
+// What's kept between visits: the latest room, each room's drawing and best night, and the Spare
+// Room's layout.
 import json { Json }
 import ../level { Level, plan_of }
-import ./floor { Floor }
+import ./drawing { drawing_with }
+import ./floor { Entry, Floor }
+import ./layout { Layout, is_same_layout }
 import ./night { dawn, first_arrival }
 import ./notation { read_drawing, write_drawing }
+import ./plan { Plan }
 
 pub type Ledger {
   pub readonly level: Level = :garret,
   drawings: Map<Level, Text> = Map(),
   best_arrivals: Map<Level, Int> = Map(),
+  spare_layout: Layout? = none,
+
+  // The layout that earned the Spare Room's best.
+  best_layout: Layout? = none,
 }
-  // A room's best never falls, and is never forgotten.
+  // In the six lessons, a room's best never falls, and is never forgotten.
   claim every method { @keeps_the_bests_of(old self) }
 
 pub Ledger is Json
 
 spec fn Ledger.keeps_the_bests_of(self, earlier: Ledger) -> Bool {
   every level: Level {
-    if earlier.best_in(level) is some(was) { @best_in(level) is some(now) and now >= was }
+    if level.is_lesson() and earlier.best_in(level) is some(was) {
+      @best_in(level) is some(now) and now >= was
+    }
+  }
+}
+
+spec fn Ledger.differs_only_in(self, level: Level, earlier: Ledger) -> Bool {
+  every other: Level {
+    other == level
+      or (@entry_in(other) == earlier.entry_in(other) and @best_in(other) == earlier.best_in(other))
   }
 }
 
@@ -25,6 +42,15 @@ pub fn Ledger.new() -> Ledger { Ledger {} }
 
 // The text may have been changed by anyone. This is none if it isn't a JSON object.
 pub fn read_ledger(text: Str) -> Ledger? {
+  var ledger = try decode(text)
+  if ledger.spare_layout is some(layout) and drawing_with(layout, []) is :refused(_) {
+    ledger.spare_layout = none
+  }
+
+  ledger
+}
+
+fn decode(text: Str) -> Ledger? {
   whole = json.try_decode<Ledger>(text) else return salvage(text)
   if whole.best_arrivals.values().all(is_a_best) { whole } else { salvage(text) }
 }
@@ -40,7 +66,13 @@ fn salvage(text: Str) -> Ledger? {
     level: saved.at("level").decode<Level>() catch _ { :garret },
     drawings: readable_entries<Text>(saved.at("drawings"), _ => true),
     best_arrivals: readable_entries<Int>(saved.at("best_arrivals"), is_a_best),
+    spare_layout: readable<Layout>(saved.at("spare_layout")),
+    best_layout: readable<Layout>(saved.at("best_layout")),
   }
+}
+
+fn readable<T: Json + Owned>(node: json.Node) -> T? {
+  node.decode<T>() catch _ { return none }
 }
 
 fn readable_entries<T: Json + Owned>(list: json.Node, is_valid: fn(T) -> Bool) -> Map<Level, T> {
@@ -53,16 +85,40 @@ fn readable_entries<T: Json + Owned>(list: json.Node, is_valid: fn(T) -> Bool) -
   entries
 }
 
-pub fn Ledger.text_in(self, level: Level) -> Text { @drawings.get(level) else "" }
+// This is none for a room that hasn't been furnished, or whose layout was passed over.
+fn Ledger.layout_in(self, level: Level) -> Layout? {
+  if level == :spare { @spare_layout } else { none }
+}
+
+fn Ledger.plan_in(self, level: Level) -> Plan {
+  claim level.admits(result)
+
+  if @layout_in(level) is some(layout) { layout } else { plan_of(level) }
+}
+
+// A drawing is passed over with its layout.
+fn Ledger.text_in(self, level: Level) -> Text {
+  if level.is_lesson() or @layout_in(level) is not none { @drawings.get(level) else "" } else { "" }
+}
+
+pub fn Ledger.entry_in(self, level: Level) -> Entry {
+  Entry { plan: @plan_in(level), strokes: @text_in(level) }
+}
 
 pub fn Ledger.floor_in(self, level: Level) -> Floor {
   claim result.level == level
 
-  Floor(level, read_drawing(plan_of(level), @text_in(level)))
+  Floor(level, read_drawing(@plan_in(level), @text_in(level)))
 }
 
 // The longest that the first imp has been kept from the bed, on a night that was played out.
-pub fn Ledger.best_in(self, level: Level) -> Int? { @best_arrivals.get(level) }
+pub fn Ledger.best_in(self, level: Level) -> Int? { @best_on(level, @plan_in(level)) }
+
+// The best that the room would show if it had this plan.
+fn Ledger.best_on(self, level: Level, plan: Plan) -> Int? {
+  if level == :spare and not is_same_layout(try @best_layout, plan) { return none }
+  @best_arrivals.get(level)
+}
 
 pub fn Ledger.has_survived(self, level: Level) -> Bool {
   @best_in(level) is some(best) and best >= dawn
@@ -75,30 +131,45 @@ pub fn Ledger.keep_level(edit self, level: Level) {
 }
 
 pub fn Ledger.keep_floor(edit self, floor: Floor) {
-  // The next visit to that room finds the same strokes, and no other room is touched.
-  claim if @floor_in(floor.level) returns again { again.drawing.strokes == floor.drawing.strokes }
-  claim every other: Level {
-    other == floor.level or @text_in(other) == (old self).text_in(other)
+  // The next visit to that room finds the same plan and strokes, and no other room is touched.
+  claim if @floor_in(floor.level) returns again {
+    again.drawing.room.plan == floor.drawing.room.plan
+      and again.drawing.strokes == floor.drawing.strokes
   }
 
-  claim identical(self, Ledger { ..old self, drawings: @drawings })
+  claim @differs_only_in(floor.level, old self)
+  claim identical(self, Ledger { ..old self, drawings: @drawings, spare_layout: @spare_layout })
 
+  if floor.level == :spare { @spare_layout = floor.drawing.room.plan }
   @drawings[floor.level] = write_drawing(floor.drawing)
 }
 
 pub fn Ledger.keep_night(edit self, floor: Floor) {
   spec tonight = first_arrival(floor.drawing.routes)
-  claim @best_in(floor.level) == max(tonight, (old self).best_in(floor.level) else tonight)
-  claim every other: Level {
-    other == floor.level or @best_in(other) == (old self).best_in(other)
+  spec plan = floor.drawing.room.plan
+  claim @best_on(floor.level, plan)
+    == max(tonight, (old self).best_on(floor.level, plan) else tonight)
+  claim @differs_only_in(floor.level, old self)
+  claim identical(self, Ledger {
+    ..old self,
+    best_arrivals: @best_arrivals,
+    best_layout: @best_layout,
+  })
+
+  // The Spare Room's best then shows in no other layout.
+  claim if floor.level == :spare {
+    every other: Plan {
+      is_same_layout(plan, other) or @best_on(:spare, other) is none
+    }
   }
 
-  claim identical(self, Ledger { ..old self, best_arrivals: @best_arrivals })
-
   // Only a dawn earns a sun.
-  claim @has_survived(floor.level)
-    == ((old self).has_survived(floor.level) or floor.drawing.lasts_until_dawn())
+  claim if @plan_in(floor.level) == plan {
+    @has_survived(floor.level)
+      == ((old self).has_survived(floor.level) or floor.drawing.lasts_until_dawn())
+  }
 
-  arrival = first_arrival(floor.drawing.routes)
-  @best_arrivals[floor.level] = max(@best_in(floor.level) else 0, arrival)
+  earlier = @best_on(floor.level, floor.drawing.room.plan) else 0
+  @best_arrivals[floor.level] = max(earlier, first_arrival(floor.drawing.routes))
+  if floor.level == :spare { @best_layout = floor.drawing.room.plan }
 }

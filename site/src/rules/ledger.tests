@@ -1,4 +1,7 @@
 import sim
+import ../plans { bare_room }
+import ./drawing { Drawing }
+import ./samples { maze, maze_room, piece, room_with }
 
 // Each of these is JSON, but isn't a room, a drawing or a best.
 const junk: List<Text> = [
@@ -66,4 +69,39 @@ expect read_ledger(each("", "nonsense", `{"level":"study"`)) is none
 test "a best below 0 is passed over, even if nothing else is wrong" {
   ledger = read_ledger(`{"best_arrivals":[["garret",-1],["study",0]]}`) else panic("unread")
   expect ledger.best_in(:garret) is none and ledger.best_in(:study) == 0
+}
+
+fn ledger_with_the_maze() -> Ledger {
+  var ledger = ledger_of(:spare, [(:library, "60,76,", 400)])
+  ledger.keep_floor(Floor(:spare, maze()))
+  ledger.keep_night(Floor(:spare, maze()))
+  ledger
+}
+
+test "the Spare Room's layout, drawing and best read back" {
+  ledger = read_ledger(json.encode(ledger_with_the_maze())) else panic("unread")
+  expect ledger == ledger_with_the_maze() and ledger.best_in(:spare) == 422
+  expect ledger.floor_in(:spare).drawing.routes == maze().routes
+}
+
+test "a bad layout is passed over with its drawing, and costs no other room anything" {
+  walled = room_with([piece(:bookcase, 40, 4, 8, 60), piece(:bookcase, 40, 64, 8, 48)])
+  lawless = [walled, room_with([piece(:crate, 70, 50, 8, 8)]), Plan { ..maze_room, imps: [] }]
+  saved = ledger_with_the_maze()
+  for bad in junk + lawless.map(plan => json.encode(plan)) {
+    ledger =
+      read_ledger(json.encode(saved).replace(json.encode(maze_room), bad)) else panic("unread")
+    expect ledger.entry_in(:spare) == Ledger().entry_in(:spare) and ledger.best_in(:spare) is none
+    expect ledger.text_in(:library) == "60,76," and ledger.best_in(:library) == 400
+  }
+}
+
+test "the Spare Room's best is kept by a worse night in its layout, and replaced by one in another" {
+  var ledger = ledger_with_the_maze()
+  ledger.keep_night(Floor(:spare, Drawing(room_with(maze_room.furniture.reversed()))))
+  expect ledger.best_in(:spare) == 422
+  ledger.keep_night(Floor(:spare, Drawing(bare_room)))
+  expect ledger.best_in(:spare) is none
+  ledger.keep_floor(Floor(:spare, Drawing(bare_room)))
+  expect ledger.best_in(:spare) == 88
 }

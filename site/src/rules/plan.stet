@@ -1,4 +1,5 @@
 // The layout of a room: its furniture, its bed and its mouseholes.
+import json { Json }
 import ./grid { Area, Cell, columns, rows }
 import ./imp { Imp }
 
@@ -35,6 +36,8 @@ pub fn Piece.has(self, cell: Cell) -> Bool {
 
 // Chalk is measured by the length of line that it can draw.
 pub data Plan { bed: Area, furniture: List<Piece>, imps: List<Imp>, chalk: u16 }
+
+pub Plan is Json
 
 // Imps can't cross the walls or the furniture, but they can climb on the bed.
 pub fn Plan.is_solid(self, cell: Cell) -> Bool {

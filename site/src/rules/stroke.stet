@@ -68,7 +68,8 @@ pub fn affordable_part(plan: Plan, trail: Trail, chalk: Int) -> Trail {
 // A trail makes the same stroke in any two rooms where the same cells of it are bare.
 pub proof fn only_bare_floor_counts(one: Plan, other: Plan, trail: [Cell]) {
   require every cell in trail { one.is_bare(cell) == other.is_bare(cell) }
-  claim marks_of(one, trail) == marks_of(other, trail) and cost_of(one, trail) == cost_of(other, trail)
+  claim marks_of(one, trail) == marks_of(other, trail)
+    and cost_of(one, trail) == cost_of(other, trail)
 
   if trail.size > 0 { only_bare_floor_counts(one, other, trail[..trail.size - 1]) }
 }

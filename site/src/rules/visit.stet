@@ -1,6 +1,5 @@
 // A stay in one room, and all that the player can do to its floor.
 import extra/undo { History }
-import ../level { plan_of }
 import ./drawing { Drawing, Refusal }
 import ./floor { Floor }
 import ./trail { Trail }
@@ -78,14 +77,15 @@ pub fn Visit.erase(edit self, index: Int) {
 
 pub fn Visit.sweep(edit self) {
   claim @floor.drawing.strokes.is_empty()
-  claim @floor.drawing.chalk_left == plan_of(@floor.level).chalk
+  claim @floor.drawing.chalk_left == @floor.drawing.room.plan.chalk
+  claim @floor.drawing.room.plan == old @floor.drawing.room.plan
   claim if old @floor.drawing.strokes.is_empty() {
     identical(self, old self)
   } else {
     @is_one_change_after(old self)
   }
 
-  if not @floor.drawing.strokes.is_empty() { @change_to(Drawing(plan_of(@floor.level))) }
+  if not @floor.drawing.strokes.is_empty() { @change_to(Drawing(@floor.drawing.room.plan)) }
 }
 
 // Returns false if there's nothing to undo.
@@ -117,7 +117,7 @@ pub fn Visit.redo(edit self) -> Bool {
 }
 
 fn Visit.change_to(edit self, take next: Drawing) {
-  proved require next.room.plan == plan_of(@floor.level)
+  proved require @floor.level.admits(next.room.plan)
   claim @floor.drawing == next and @is_one_change_after(old self)
 
   floor = Floor(@floor.level, next)

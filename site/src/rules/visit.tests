@@ -1,3 +1,4 @@
+import ../level { plan_of }
 import ./grid { Cell }
 import ./trail { trail_through }
 
