@@ -1,18 +1,47 @@
 // What the page says about the game.
 import ./rules/drawing { Refusal }
+import ./rules/furnishing { Objection }
+import ./rules/layout { max_imps, max_inches, max_pieces, max_side, min_inches, min_side }
 import ./rules/night { clock_time, dawn, first_arrival, score }
 import ./rules/playback { winning_route }
 import ./rules/route { Route }
+import ./rules/visit { Setback }
 
 // The page calls a cell an inch.
 pub fn inches(length: Int) -> Text { "{length / 10}.{length % 10}" }
 
-pub fn explain(refusal: Refusal) -> Text {
+pub fn explain(setback: Setback) -> Text {
+  match setback {
+    :stroke(refusal) => explain_refusal(refusal)
+    :furnishing(objection) => "Refused: {reason_for(objection)}"
+  }
+}
+
+fn explain_refusal(refusal: Refusal) -> Text {
   match refusal {
     :leaves_no_mark => "Chalk only takes on bare floor."
     :too_little_chalk => "There's too little chalk left. Rub out a stroke to get some back."
     :seals_out(imp) => "Refused: that would seal {imp.breed.title} out. Leave a gap {imp.breed.width()} inches wide. No chalk was spent."
     :blocks_hole(imp) => "Refused: that would block {imp.breed.title}'s mousehole. Draw further from it. No chalk was spent."
+  }
+}
+
+pub fn reason_for(objection: Objection) -> Text {
+  match objection {
+    :flawed(:wrong_size) => "each side of a piece must be {min_side} to {max_side} inches."
+    :flawed(:piece_count) => "the room holds no more than {max_pieces} pieces."
+    :flawed(:imp_count) => "the room must have 1 to {max_imps} imps."
+    :flawed(:chalk_amount) =>
+      "the chalk must be {min_inches} to {max_inches} inches, and a whole number."
+    :flawed(:off_the_floor) => "that would leave the floor."
+    :flawed(:overlap) => "two things would share the same bit of floor."
+    :disturbs(strokes) => {
+      which = if strokes.size == 1 { "stroke" } else { "strokes" }
+      "that would cover chalk, or uncover floor that a stroke passed over. Rub out the red {which} first."
+    }
+    :strokes_cost(cost) => "your strokes cost {inches(cost)} inches, which is more chalk than that."
+    :seals_out(imp) =>
+      "that would seal {imp.breed.title} out. Leave a gap {imp.breed.width()} inches wide."
   }
 }
 

@@ -2,16 +2,19 @@
 import extra/undo { History }
 import ./drawing { Drawing, Refusal }
 import ./floor { Floor }
+import ./furnishing { Change, Objection, fitting_of }
 import ./trail { Trail }
 
 const max_undo_steps = 200
+
+pub type Setback = stroke(Refusal) | furnishing(Objection)
 
 pub type Visit {
   pub readonly floor: Floor,
   pub readonly history: History<Floor>,
 
-  // Why the latest stroke was refused, until the player moves on.
-  pub readonly refusal: Refusal?,
+  // Why the latest stroke or furnishing was refused, until the player moves on.
+  pub readonly refusal: Setback?,
 }
   claim @history.max_steps == max_undo_steps
 
@@ -47,12 +50,36 @@ spec fn Visit.is_one_change_after(self, earlier: Visit) -> Bool {
 pub fn Visit.draw(edit self, trail: Trail) {
   claim match old @floor.drawing.trial(trail) {
     :allowed(next) => @floor.drawing == next and @is_one_change_after(old self)
-    :refused(refusal) => identical(self, Visit { ..old self, refusal })
+    :refused(refusal) => identical(self, Visit { ..old self, refusal: :stroke(refusal) })
   }
 
   match @floor.drawing.trial(trail) {
     :allowed(next) => @change_to(next)
-    :refused(refusal) => @refusal = refusal
+    :refused(refusal) => @refusal = :stroke(refusal)
+  }
+}
+
+pub fn Visit.furnish(edit self, change: Change) {
+  spec was = old @floor.drawing
+  claim if @floor.level != :spare {
+    identical(self, old self)
+  } else {
+    match fitting_of(was, change) {
+      :allowed(next) if next.room.plan == was.room.plan =>
+        identical(self, Visit { ..old self, refusal: none })
+      :allowed(next) => @floor.drawing == next and @is_one_change_after(old self)
+      :refused(objection) => identical(self, Visit { ..old self, refusal: :furnishing(objection) })
+    }
+  }
+
+  // Whatever comes of it, each stroke keeps its marks, and what erasing it returns.
+  claim @floor.level == old @floor.level and @floor.drawing.strokes == was.strokes
+
+  if @floor.level != :spare { return }
+  match fitting_of(@floor.drawing, change) {
+    :allowed(next) if next.room.plan == @floor.drawing.room.plan => @refusal = none
+    :allowed(next) => @change_to(next)
+    :refused(objection) => @refusal = :furnishing(objection)
   }
 }
 

@@ -1,5 +1,6 @@
 import ../level { plan_of }
 import ./grid { Cell }
+import ./samples { piece }
 import ./trail { trail_through }
 
 // Upright strokes in the Scullery. The last would seal the imps out.
@@ -58,4 +59,22 @@ test "the latest 200 changes can be undone" {
   for _ in 0..201 { visit.change_to(clean) }
   for _ in 0..200 { expect visit.undo() }
   expect not visit.undo()
+}
+
+test "a furnishing is one step among the strokes, unless it's refused or changes nothing" {
+  var visit = Visit(Floor(:spare, Drawing(plan_of(:spare))))
+  visit.furnish(:set_chalk(100))
+  visit.draw(trail_of(:short))
+  for inches in [50, 50, 5] { visit.furnish(:set_chalk(inches)) }
+  expect visit.refusal == :furnishing(:flawed(:chalk_amount))
+  visit.sweep()
+  var chalk: List<Int> = [visit.floor.drawing.chalk_left]
+  while visit.undo() { chalk.push(visit.floor.drawing.chalk_left) }
+  expect chalk == [500, 450, 950, 1000, 3200]
+}
+
+test "no other room can be furnished" {
+  var visit = enter_scullery()
+  visit.furnish(:put_down(piece(:crate, 100, 50, 8, 8)))
+  expect visit.floor.drawing.room.plan == plan_of(:scullery) and not visit.history.can_undo()
 }
