@@ -123,6 +123,10 @@ h1 em { color: var(--candle); }
 
 .panel h2 span { color: var(--chalk); }
 
+.own-room { display: flex; flex-wrap: wrap; gap: 0.4rem; }
+.own-room button { flex: 1; padding-inline: 0; }
+.panel .jobs .tool { padding-inline: 0; font-size: 0.8rem; }
+
 .extras { display: flex; }
 
 dialog.help { width: 36rem; }

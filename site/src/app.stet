@@ -5,6 +5,7 @@ import ./bedtime { Bedtime, NightClock, Verdict }
 import ./chalk_box { ChalkBox }
 import ./commands { run }
 import ./forecast { Forecast }
+import ./game
 import ./help { Help }
 import ./hints { HintButton }
 import ./notice { Notice }
@@ -13,6 +14,7 @@ import ./rooms { Rooms }
 import ./sound { SoundSwitch }
 import ./stage { Stage }
 import ./vigil
+import ./workbench { FurnishButton }
 
 // A handler that saved in some other way could go round the Ledger's claims. The sound switch has a
 // slot of its own.
@@ -52,6 +54,11 @@ view Page() {
       <div class="panel">
         <Forecast/>
         if vigil.phase == :over { <Verdict/> } else { <ChalkBox/> }
+        if game.level == :spare {
+          <div class="own-room">
+            if vigil.phase == :evening { <FurnishButton/> }
+          </div>
+        }
         <Bedtime/>
         if vigil.phase == :evening { <HintButton/> }
       </div>

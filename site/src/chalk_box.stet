@@ -4,6 +4,7 @@ import ./commands { run }
 import ./game
 import ./hand { Tool }
 import ./words { inches }
+import ./workbench { Workbench }
 
 pub view ChalkBox() {
   live left = hand.preview.chalk_left
@@ -12,16 +13,9 @@ pub view ChalkBox() {
   <section aria-label="Chalk box">
     <h2>"Chalk left " <span id="chalk-left">"{inches(@left)} inches"</span></h2>
     <div class="groove"><div class="stub" style.width="{@percent}%"></div></div>
+    if hand.job is not none { <Workbench/> }
     <div class="buttons">
-      <ToolButton tool={:chalk} data-tip="Draw freehand" data-tip-keys="C">
-        <Icon name={icons.signature}/>"Chalk"
-      </ToolButton>
-      <ToolButton tool={:ruler} data-tip="Draw straight lines" data-tip-keys="R">
-        <Icon name={icons.ruler}/>"Ruler"
-      </ToolButton>
-      <ToolButton tool={:rag} data-tip="Rub out a stroke" data-tip-keys="E">
-        <Icon name={icons.eraser}/>"Rag"
-      </ToolButton>
+      if hand.job is none { <DrawingTools/> }
       <button class="ghost" disabled={not game.visit.history.can_undo()} on.click={run(:undo)}>
         <Icon name={icons.undo_2}/>"Undo"
       </button>
@@ -40,7 +34,19 @@ pub view ChalkBox() {
   </section>
 }
 
-view ToolButton(tool: Tool, children: view(), ...button) {
+view DrawingTools() {
+  <ToolButton tool={:chalk} data-tip="Draw freehand" data-tip-keys="C">
+    <Icon name={icons.signature}/>"Chalk"
+  </ToolButton>
+  <ToolButton tool={:ruler} data-tip="Draw straight lines" data-tip-keys="R">
+    <Icon name={icons.ruler}/>"Ruler"
+  </ToolButton>
+  <ToolButton tool={:rag} data-tip="Rub out a stroke" data-tip-keys="E">
+    <Icon name={icons.eraser}/>"Rag"
+  </ToolButton>
+}
+
+pub view ToolButton(tool: Tool, children: view(), ...button) {
   <button class="tool" aria-pressed={hand.tool == tool} on.click={run(:pick_up(tool))} ...>
     children()
   </button>

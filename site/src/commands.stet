@@ -4,6 +4,7 @@ import ./game
 import ./hand { Tool }
 import ./hints
 import ./level { Level }
+import ./rules/furnishing { Change }
 import ./vigil
 
 pub type Order =
@@ -11,6 +12,7 @@ pub type Order =
   | undo
   | redo
   | sweep
+  | furnish(Change)
   | hint
   | hide_hints
   | go_on
@@ -36,15 +38,20 @@ pub fn run(order: Order) {
     :undo => game.step_back()
     :redo => game.step_forward()
     :sweep => game.sweep()
+    :furnish(change) => game.furnish(change)
     :hint => hints.ask()
     :hide_hints => hints.hide()
     :enter(level) => enter(level)
-    :go_on => vigil.go_on()
+    :go_on => {
+      hand.stop_furnishing()
+      vigil.go_on()
+    }
     :cancel => {}
   }
 }
 
 fn enter(level: Level) {
   hints.hide()
+  if level != :spare { hand.stop_furnishing() }
   game.enter(level)
 }

@@ -5,7 +5,7 @@ import ./hand
 import ./paint/imps { Pose, paint_imp }
 import ./paint/pen { Point }
 import ./progress
-import ./rules/imp { Breed }
+import ./rules/imp { Breed, Imp }
 import ./rules/night { clock_time, dawn, minutes_on, score }
 import ./rules/route { Route }
 import ./words { best_night }
@@ -31,7 +31,6 @@ pub view Forecast() {
 view ImpRow(route: Route) {
   live breed = route.imp.breed
   live minutes = minutes_on(route)
-  live has_twin = game.drawing.room.plan.imps.count(imp => imp.breed == @breed) > 1
 
   <li class={@breed.name} class.early={@minutes < dawn}>
     <canvas
@@ -43,7 +42,7 @@ view ImpRow(route: Route) {
     <span>
       {@breed.title} " "
       <small>
-        "{@breed.width()} in. wide" if @has_twin { ", {route.imp.hole.nearest_edge().name}" }
+        "{@breed.width()} in. wide{whereabouts(route.imp, hand.preview.room.plan.imps)}"
       </small>
     </span>
     <span class="arrival">{clock_time(@minutes)}</span>
@@ -51,6 +50,16 @@ view ImpRow(route: Route) {
       <div style.width="{100.0 * F64(min(@minutes, dawn)) / F64(dawn)}%"></div>
     </div>
   </li>
+}
+
+// Imps of one breed are told apart by their walls, and then by their order along the wall.
+fn whereabouts(imp: Imp, imps: [Imp]) -> Text {
+  twins = imps.filter(other => other.breed == imp.breed and other != imp).map(other => other.hole)
+  if twins.is_empty() { return "" }
+  edge = imp.hole.nearest_edge()
+  neighbors = twins.filter(hole => hole.nearest_edge() == edge)
+  if neighbors.is_empty() { return ", {edge.name}" }
+  ", {edge.name} {1 + neighbors.count(hole => hole.index() < imp.hole.index())}"
 }
 
 fn paint_portrait(canvas: HTMLCanvasElement, breed: Breed) {

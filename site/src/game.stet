@@ -1,6 +1,7 @@
 // The room that's being played, and the drawing on its floor.
 import ./level { Level }
 import ./progress
+import ./rules/furnishing { Change }
 import ./rules/house { House }
 import ./rules/trail { Trail }
 import ./rules/visit { Visit }
@@ -56,6 +57,13 @@ pub fn enter(next: Level) {
 pub fn draw(trail: Trail) {
   catch_up()
   @visit.draw(trail)
+  if @visit.refusal is none { save() } else { sound.thud() }
+}
+
+// A change names the very thing that it moves or removes, so it can't take one that's unseen.
+pub fn furnish(change: Change) {
+  catch_up()
+  @visit.furnish(change)
   if @visit.refusal is none { save() } else { sound.thud() }
 }
 

@@ -1,13 +1,15 @@
-// The player's hand: what it holds, where it is, and the stroke that it's in the middle of.
+// The player's hand: what it holds, where it is, and the gesture that it's in the middle of.
 import ./game
 import ./rules/drawing { Drawing, Trial }
+import ./rules/furnishing { Change, Fitting, Objection, fitting_of }
 import ./rules/grid { Cell, columns, rows }
 import ./rules/imp { Imp }
+import ./rules/job { Job }
 import ./rules/stroke { Stroke }
 import ./rules/trail { Trail, trail_through }
 import ./vigil
 
-pub type Tool = chalk | ruler | rag
+pub type Tool = chalk | ruler | rag | furnish(Job)
 
 pub const rag_reach = 4
 
@@ -28,10 +30,35 @@ pub live trail = if @is_down and @place is some(place) { @path.lifted_at(place) 
 
 tested claim if @is_down { @trail.cells.last() == @place }
 
-live trial: Trial? = if @is_down and @tool != :rag { game.drawing.trial(@trail) } else { none }
+live trial: Trial? = if @is_down and @tool is :chalk | :ruler {
+  game.drawing.trial(@trail)
+} else {
+  none
+}
 
-// The drawing as it would be if the chalk were lifted now.
-pub live preview: Drawing = if @trial is some(:allowed(drawing)) { drawing } else { game.drawing }
+pub live job: Job? = if @tool is :furnish(job) { job } else { none }
+
+// The furnishing that would be tried if the hand were lifted now.
+pub live change: Change? = if @job is some(job)
+    and @path.cells.first() is some(start)
+    and @place is some(place) {
+  job.change_in(game.plan, start, place)
+} else {
+  none
+}
+
+live fitting: Fitting? = @change.map(held => fitting_of(game.drawing, held))
+
+pub live objection: Objection? = if @fitting is some(:refused(why)) { why } else { none }
+
+// The drawing as it would be if the hand were lifted now.
+pub live preview: Drawing = if @trial is some(:allowed(drawing)) {
+  drawing
+} else if @fitting is some(:allowed(drawing)) {
+  drawing
+} else {
+  game.drawing
+}
 
 // The imp for whose sake the stroke would be refused if the chalk were lifted now.
 pub live sealed_imp: Imp? = if @trial is some(:refused(why)) { why.sealed_imp() } else { none }
@@ -59,6 +86,10 @@ pub fn pick_up(next: Tool) {
   @tool = next
 }
 
+pub fn stop_furnishing() {
+  if @job is not none { pick_up(:chalk) }
+}
+
 pub fn press(cell: Cell) {
   // A second press would throw away the stroke that's under way.
   proved require @path.cells.is_empty()
@@ -77,7 +108,12 @@ pub fn move_to(cell: Cell) {
 
 pub fn lift() {
   if not @is_down { return }
-  if @tool != :rag { game.draw(@trail) } else if @rag_index is some(index) { game.erase(index) }
+  match @tool {
+    :chalk | :ruler => game.draw(@trail)
+    :rag => if @rag_index is some(index) { game.erase(index) }
+    :furnish(_) => if @change is some(change) { game.furnish(change) }
+  }
+
   @path = Trail()
 }
 

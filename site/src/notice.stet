@@ -3,9 +3,10 @@ import ./game
 import ./hand
 import ./hints
 import ./level { story_of }
+import ./rules/job { Job }
 import ./rules/stroke { crumb }
 import ./vigil
-import ./words { explain, inches }
+import ./words { explain, inches, reason_for }
 
 const first_lesson =
   "Your first night. Drag to trace the circle, but leave its gap: a closed circle doesn't work."
@@ -14,6 +15,8 @@ fn current_warning() -> Text? {
   if hand.sealed_imp is some(imp) {
     return "This stroke would seal {imp.breed.title} out, so it will be refused."
   }
+
+  if hand.objection is some(objection) { return "This will be refused: {reason_for(objection)}" }
 
   has_moved_on = hand.is_down or hand.stroke_under_rag is not none or vigil.phase != :evening
   if has_moved_on { none } else { game.visit.refusal.map(explain) }
@@ -26,6 +29,7 @@ fn remark() -> Text {
     return "Rub out this stroke to get back {inches(stroke.cost)} inches of chalk."
   }
 
+  if hand.job is some(job) { return advice_on(job) }
   if hand.preview.lasts_until_dawn() { return "That will hold them. Blow out the candle!" }
   if hand.preview.chalk_left < crumb { return "Your chalk is all but gone. The rag gives it back." }
   if hints.is_asked {
@@ -33,6 +37,15 @@ fn remark() -> Text {
   }
 
   if hints.is_first_lesson { first_lesson } else { story_of(game.level) }
+}
+
+fn advice_on(job: Job) -> Text {
+  match job {
+    :put_down(kind) => "Drag from one corner to the other to put down a {kind.name}."
+    :add_hole(breed) => "Press near a wall to give {breed.title} a mousehole there."
+    :move => "Drag a piece or the bed to move it."
+    :remove => "Press a piece or a mousehole to remove it."
+  }
 }
 
 pub view Notice() {

@@ -4,12 +4,21 @@ import ./game
 import ./hand
 import ./hints
 import ./paint/chalk { paint_hint, paint_marks }
+import ./paint/change { paint_change }
 import ./paint/cursor { paint_cursor, paint_gauge }
 import ./paint/evening { paint_evening }
 import ./paint/night { paint_night }
 import ./paint/pen { Pen, clean_pen }
 import ./paint/routes { paint_lane }
+import ./rules/stroke { Stroke }
 import ./vigil
+
+// These stay red after a refusal, so that the player can find them with the rag.
+pub live strokes_in_the_way: List<Stroke> = match (hand.objection, game.visit.refusal) {
+  (some(:disturbs(strokes)), _) => strokes
+  (_, some(:furnishing(:disturbs(strokes)))) if hand.change is none => strokes
+  else => []
+}
 
 pub fn paint_chalk(pen: Pen) {
   if vigil.phase == :evening {
@@ -17,7 +26,12 @@ pub fn paint_chalk(pen: Pen) {
     for hint in hints.shown { paint_hint(pen, hint.marks) }
   }
 
+  if hand.change is some(change) {
+    paint_change(pen, change, game.plan.bed, hand.objection is not none)
+  }
+
   for stroke in hand.preview.strokes { paint_marks(pen, stroke.marks, chalk.white) }
+  for stroke in @strokes_in_the_way { paint_marks(pen, stroke.marks, chalk.red) }
   if hand.stroke_under_rag is some(stroke) { paint_marks(pen, stroke.marks, chalk.gold) }
   if hand.sealed_imp is not none {
     paint_marks(pen, game.drawing.stroke_along(hand.trail).marks, chalk.red)
@@ -45,7 +59,9 @@ fn paint_hand(pen: Pen) {
   place = hand.place else return
   if hand.tool == :rag { return paint_cursor(pen, place, hand.rag_reach) }
   paint_cursor(pen, place, 1)
-  if hand.is_down and game.drawing.room.plan.imps.max_by(imp => imp.breed.reach) is some(fattest) {
+  if hand.is_down
+      and hand.job is none
+      and game.drawing.room.plan.imps.max_by(imp => imp.breed.reach) is some(fattest) {
     paint_gauge(pen, place, fattest.breed)
   }
 }

@@ -50,3 +50,32 @@ pub fn win_the_garret(tab: BrowserTab) {
   draw(tab, [(56, 15), (56, 80), (106, 80), (106, 90)])
   draw(tab, [(126, 90), (126, 30)])
 }
+
+pub fn sit_out_the_night(tab: BrowserTab) {
+  for _ in 0..3 { tab.press("b") }
+}
+
+pub fn score_in(tab: BrowserTab) -> Text { text_of(tab, "#score strong") }
+
+pub fn open_workbench() -> BrowserTab {
+  tab = open_game()
+  for button in ["Spare Room", "Furnish"] { tab.click(button) }
+  tab
+}
+
+pub fn put_down(tab: BrowserTab, kind: Str, from: (Int, Int), to: (Int, Int)) {
+  tab.click("Put down")
+  tab.type("Kind of furniture", kind)
+  draw(tab, [from, to])
+}
+
+// This leaves 140.2 inches, with the chalk in hand, and Grub is due at 7:02 am.
+pub fn open_maze() -> BrowserTab {
+  tab = open_workbench()
+  put_down(tab, "Wardrobe", (30, 4), (59, 17))
+  put_down(tab, "Chest", (108, 20), (129, 32))
+  put_down(tab, "Desk", (104, 88), (133, 103))
+  tab.click("Done furnishing")
+  win_the_garret(tab)
+  tab
+}

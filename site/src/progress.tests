@@ -1,11 +1,9 @@
-import test_tabs { BrowserTab, css, wait }
-import ./player { chalk_left, drag, draw, open_game, shows_chalk, text_of, win_the_garret }
+import test_tabs { css, wait }
+import ./player {
+  chalk_left, drag, draw, open_game, shows_chalk, sit_out_the_night, text_of, win_the_garret,
+}
 
 with test_tabs
-
-fn sit_out_the_night(tab: BrowserTab) {
-  for _ in 0..3 { tab.press("b") }
-}
 
 test "each room keeps its own drawing, through a reload" {
   tab = open_game()
@@ -240,7 +238,9 @@ test "a save from before the Spare Room opens, and the Spare Room is bare" {
   tab.reload()
   expect chalk_left(tab) == "144.0 inches" and text_of(tab, "#best") == "Best: 360 + 40"
   expect tab.count(css("[role=tab]")) == 7 and tab.is_visible("Peek at your master's notes")
+  expect not tab.is_visible("Furnish")
   tab.click("Spare Room")
+  expect tab.is_visible("Furnish")
   expect text_of(tab, "#score") == "88 of 360 minutes" and chalk_left(tab) == "320.0 inches"
   expect not tab.is_visible("Peek at your master's notes")
 }
