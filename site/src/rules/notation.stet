@@ -1,8 +1,9 @@
 // A drawing as text, for saving. Each stroke is where it starts and then a digit for each step,
 // laid out as on a phone's keypad, so "40,60,669" goes right twice and then down to the right.
-import ./drawing { Drawing, next_stroke_is_allowed, strokes_settle_the_rest }
+import ./drawing { Drawing, drawing_with, next_stroke_is_allowed, strokes_settle_the_rest }
 import ./grid { Cell, Column, Row }
 import ./plan { Plan }
+import ./stroke { Stroke }
 import ./trail { Trail }
 
 spec fn key_for(from: Cell, to: Cell) -> u8 {
@@ -64,6 +65,27 @@ pub fn read_drawing(plan: Plan, text: Str) -> Drawing {
   }
 
   drawing
+}
+
+// This is none unless every stroke can be read, and is allowed.
+pub fn read_whole_drawing(plan: Plan, text: Str) -> Drawing? {
+  claim if result is some(drawing) { drawing.room.plan == plan and drawing.strokes.size == text.word_list().size }
+  claim every saved: Drawing {
+    if saved.room.plan == plan and spells(text, saved) { result is some(drawing) and drawing.strokes == saved.strokes }
+  }
+
+  var strokes = List<Stroke>()
+  for done, word in text.words().list() {
+    invariant every saved: Drawing {
+      if saved.room.plan == plan and spells(text, saved) { strokes == saved.strokes[..done] }
+    }
+
+    stroke = Stroke(plan, try read_trail(word))
+    if stroke.marks.is_empty() { return none }
+    strokes.push(stroke)
+  }
+
+  if drawing_with(plan, strokes) is :allowed(drawing) { drawing } else { none }
 }
 
 // A reload, or a visit to another room, costs the player no stroke, no chalk and no time.

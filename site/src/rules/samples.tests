@@ -1,4 +1,6 @@
 // Rooms that are plain enough to work out by hand.
+import codec
+import json
 import ../plans { bare_room }
 import ./drawing { Drawing }
 import ./grid { Area, Cell }
@@ -42,4 +44,11 @@ pub fn maze() -> Drawing {
   drawing.draw(trail_through([Cell(56, 15), Cell(56, 80), Cell(106, 80), Cell(106, 90)]))
   drawing.draw(trail_through([Cell(126, 90), Cell(126, 30)]))
   drawing
+}
+
+pub const maze_strokes = "56,15,{"8".repeat(64)}9{"6".repeat(48)}9{"8".repeat(9)} 126,90,{"2".repeat(60)}"
+
+// A well-formed dare, which needn't keep the rules.
+pub fn dare_text(layout: Plan, strokes: Str) -> Text {
+  codec.base64_url(json.object().put("layout", layout).put("strokes", strokes).finish())
 }
