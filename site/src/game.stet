@@ -7,12 +7,13 @@ import ./rules/trail { Trail }
 import ./rules/visit { Visit }
 import ./sound
 
-pub var visit = visit_to(progress.ledger.level)
+pub var visit = visit_to(or_garret(progress.ledger.level))
 
 var house = House()
 
 pub live level = @visit.floor.level
 pub live drawing = @visit.floor.drawing
+pub live dare = @visit.floor.dare
 pub live plan = @drawing.room.plan
 
 live saved = progress.ledger.entry_in(@level)
@@ -26,7 +27,7 @@ tested claim if @visit.history.can_undo() or @visit.history.can_redo() {
 task follow_other_tabs {
   restart on @saved
 
-  if @saved != @visit.floor.entry() { @visit = visit_to(@level) }
+  if @saved != @visit.floor.entry() { @visit = visit_to(or_garret(@level)) }
 }
 
 // A tab that was busy or asleep may not have heard of another's save. Returns true if that has
@@ -35,8 +36,13 @@ fn catch_up() -> ignorable Bool {
   known = @saved
   progress.read_again()
   if @saved == known { return false }
-  @visit = visit_to(@level)
+  @visit = visit_to(or_garret(@level))
   true
+}
+
+// The Guest Room goes if its saved dare is lost.
+fn or_garret(room: Level) -> Level {
+  if progress.ledger.has_room(room) { room } else { :garret }
 }
 
 fn visit_to(room: Level) -> Visit {
@@ -49,13 +55,18 @@ fn visit_to(room: Level) -> Visit {
 pub fn enter(next: Level) {
   if next == @level { return }
   progress.read_again()
+  if not progress.ledger.has_room(next) { return }
   entered = @house.enter(next, progress.ledger)
   @house.leave(replace(edit @visit, entered))
   progress.keep_level(next)
 }
 
 pub fn draw(trail: Trail) {
+  dared = copy @dare
   catch_up()
+
+  // A stroke that was meant for one dare is no use in another.
+  if @dare != dared { return }
   @visit.draw(trail)
   if @visit.refusal is none { save() } else { sound.thud() }
 }

@@ -14,6 +14,7 @@ pub table Level | title: Str   | flooring: Flooring | hue: Int {
   glasshouse    | "Glasshouse" | :flagstones        | 165
   study         | "Study"      | :boards            | 285
   spare         | "Spare Room" | :boards            | 200
+  guest         | "Guest Room" | :boards            | 335
 }
 
 pub Level is Json
@@ -38,6 +39,7 @@ pub table plan_of(level: Level) -> Plan {
   :glasshouse => plans.glasshouse
   :study      => plans.study
   :spare      => plans.bare_room
+  :guest      => plans.bare_room
 }
 
 pub table story_of(level: Level) -> Str {
@@ -48,4 +50,5 @@ pub table story_of(level: Level) -> Str {
   :glasshouse => "They come from three sides, and there's nothing to build on but flowerpots."
   :study      => "Your master is away, and every imp in the house knows it."
   :spare      => "This room is yours to furnish. Make it last until dawn, then dare a friend to sleep in it."
+  :guest      => "A friend has seen the dawn in this room, and dares you to do better."
 }

@@ -27,7 +27,7 @@ fn corners_in(level: Level) -> List<List<(Int, Int)>> {
       [(86, 90), (64, 66)],
       [(52, 54), (36, 49)],
     ]
-    :spare => []
+    :spare | :guest => []
   }
 }
 

@@ -1,7 +1,8 @@
-// What's kept between visits: the latest room, each room's drawing and best night, and the Spare
-// Room's layout.
+// What's kept between visits: the latest room, each room's drawing and best night, the Spare Room's
+// layout, and the Guest Room's dare.
 import json { Json }
 import ../level { Level, plan_of }
+import ./dare { Dare }
 import ./drawing { drawing_with }
 import ./floor { Entry, Floor }
 import ./layout { Layout, is_same_layout }
@@ -17,6 +18,7 @@ pub type Ledger {
 
   // The layout that earned the Spare Room's best.
   best_layout: Layout? = none,
+  dare: Dare? = none,
 }
   // In the six lessons, a room's best never falls, and is never forgotten.
   claim every method { @keeps_the_bests_of(old self) }
@@ -47,6 +49,7 @@ pub fn read_ledger(text: Str) -> Ledger? {
     ledger.spare_layout = none
   }
 
+  if ledger.dare is some(dare) and dare.senders_drawing() is none { ledger.dare = none }
   ledger
 }
 
@@ -68,6 +71,7 @@ fn salvage(text: Str) -> Ledger? {
     best_arrivals: readable_entries<Int>(saved.at("best_arrivals"), is_a_best),
     spare_layout: readable<Layout>(saved.at("spare_layout")),
     best_layout: readable<Layout>(saved.at("best_layout")),
+    dare: readable<Dare>(saved.at("dare")),
   }
 }
 
@@ -87,7 +91,19 @@ fn readable_entries<T: Json + Owned>(list: json.Node, is_valid: fn(T) -> Bool) -
 
 // This is none for a room that hasn't been furnished, or whose layout was passed over.
 fn Ledger.layout_in(self, level: Level) -> Layout? {
-  if level == :spare { @spare_layout } else { none }
+  if level == :spare { @spare_layout } else { @dare_in(level)?.layout }
+}
+
+fn Ledger.dare_in(self, level: Level) -> Dare? {
+  if level == :guest { @dare } else { none }
+}
+
+// There's no Guest Room without a dare.
+pub fn Ledger.has_room(self, level: Level) -> Bool { level != :guest or @dare is not none }
+
+// This is false once another dare has taken the place of the floor's.
+fn Ledger.has_place_for(self, floor: Floor) -> Bool {
+  @has_room(floor.level) and floor.dare == @dare_in(floor.level)
 }
 
 fn Ledger.plan_in(self, level: Level) -> Plan {
@@ -102,13 +118,13 @@ fn Ledger.text_in(self, level: Level) -> Text {
 }
 
 pub fn Ledger.entry_in(self, level: Level) -> Entry {
-  Entry { plan: @plan_in(level), strokes: @text_in(level) }
+  Entry { plan: @plan_in(level), strokes: @text_in(level), dare: @dare_in(level) }
 }
 
 pub fn Ledger.floor_in(self, level: Level) -> Floor {
   claim result.level == level
 
-  Floor(level, read_drawing(@plan_in(level), @text_in(level)))
+  Floor(level, read_drawing(@plan_in(level), @text_in(level)), dare: @dare_in(level))
 }
 
 // The longest that the first imp has been kept from the bed, on a night that was played out.
@@ -132,7 +148,7 @@ pub fn Ledger.keep_level(edit self, level: Level) {
 
 pub fn Ledger.keep_floor(edit self, floor: Floor) {
   // The next visit to that room finds the same plan and strokes, and no other room is touched.
-  claim if @floor_in(floor.level) returns again {
+  claim if old @has_place_for(floor) and @floor_in(floor.level) returns again {
     again.drawing.room.plan == floor.drawing.room.plan
       and again.drawing.strokes == floor.drawing.strokes
   }
@@ -140,6 +156,7 @@ pub fn Ledger.keep_floor(edit self, floor: Floor) {
   claim @differs_only_in(floor.level, old self)
   claim identical(self, Ledger { ..old self, drawings: @drawings, spare_layout: @spare_layout })
 
+  if not @has_place_for(floor) { return }
   if floor.level == :spare { @spare_layout = floor.drawing.room.plan }
   @drawings[floor.level] = write_drawing(floor.drawing)
 }
@@ -147,8 +164,12 @@ pub fn Ledger.keep_floor(edit self, floor: Floor) {
 pub fn Ledger.keep_night(edit self, floor: Floor) {
   spec tonight = first_arrival(floor.drawing.routes)
   spec plan = floor.drawing.room.plan
-  claim @best_on(floor.level, plan)
-    == max(tonight, (old self).best_on(floor.level, plan) else tonight)
+  claim if old @has_place_for(floor) {
+    @best_on(floor.level, plan) == max(tonight, (old self).best_on(floor.level, plan) else tonight)
+  } else {
+    identical(self, old self)
+  }
+
   claim @differs_only_in(floor.level, old self)
   claim identical(self, Ledger {
     ..old self,
@@ -164,12 +185,29 @@ pub fn Ledger.keep_night(edit self, floor: Floor) {
   }
 
   // Only a dawn earns a sun.
-  claim if @plan_in(floor.level) == plan {
+  claim if @has_place_for(floor) and @plan_in(floor.level) == plan {
     @has_survived(floor.level)
       == ((old self).has_survived(floor.level) or floor.drawing.lasts_until_dawn())
   }
 
+  if not @has_place_for(floor) { return }
   earlier = @best_on(floor.level, floor.drawing.room.plan) else 0
   @best_arrivals[floor.level] = max(earlier, first_arrival(floor.drawing.routes))
   if floor.level == :spare { @best_layout = floor.drawing.room.plan }
+}
+
+pub fn Ledger.keep_dare(edit self, dare: Dare) {
+  claim if old @dare is some(kept) and kept.is_same_as(dare) {
+    identical(self, old self)
+  } else {
+    @entry_in(:guest) == Entry { plan: dare.layout, strokes: "", dare } and @best_in(:guest) is none
+  }
+
+  // A dare opens the layout that was sent, and touches no other room.
+  claim is_same_layout(@plan_in(:guest), dare.layout) and @differs_only_in(:guest, old self)
+
+  if @dare is some(kept) and kept.is_same_as(dare) { return }
+  @dare = dare
+  @drawings.swap_remove(:guest)
+  @best_arrivals.swap_remove(:guest)
 }

@@ -105,3 +105,31 @@ test "the Spare Room's best is kept by a worse night in its layout, and replaced
   ledger.keep_floor(Floor(:spare, Drawing(bare_room)))
   expect ledger.best_in(:spare) == 88
 }
+
+test "the Guest Room keeps its drawing and best for the same dare, and for no other" {
+  (dare, before) = (Dare(maze()), ledger_with_the_maze())
+  var ledger = copy before
+  ledger.keep_dare(dare)
+  played = Floor(:guest, maze(), dare: dare)
+  ledger.keep_floor(played)
+  ledger.keep_night(played)
+  ledger.keep_dare(Dare { ..dare, layout: room_with(maze_room.furniture.reversed()) })
+  expect ledger.entry_in(:guest) == played.entry() and ledger.best_in(:guest) == 422
+  expect read_ledger(json.encode(ledger)) == ledger and salvage(json.encode(ledger)) == ledger
+
+  // A tab that's still playing the old dare can't save into the new one.
+  ledger.keep_dare(Dare { ..dare, strokes: "{dare.strokes} 20,20," })
+  ledger.keep_floor(played)
+  ledger.keep_night(played)
+  expect ledger.text_in(:guest) == "" and ledger.best_in(:guest) is none
+  expect ledger.entry_in(:spare) == before.entry_in(:spare) and ledger.best_in(:spare) == 422
+}
+
+test "a saved dare that's bad takes the Guest Room with it, and nothing else" {
+  var saved = ledger_with_the_maze()
+  dare = Dare(maze())
+  saved.keep_dare(dare)
+  for bad in junk + [json.encode(Dare { ..dare, strokes: "" })] {
+    expect read_ledger(json.encode(saved).replace(json.encode(dare), bad)) == ledger_with_the_maze()
+  }
+}

@@ -69,9 +69,14 @@ pub fn read_drawing(plan: Plan, text: Str) -> Drawing {
 
 // This is none unless every stroke can be read, and is allowed.
 pub fn read_whole_drawing(plan: Plan, text: Str) -> Drawing? {
-  claim if result is some(drawing) { drawing.room.plan == plan and drawing.strokes.size == text.word_list().size }
+  claim if result is some(drawing) {
+    drawing.room.plan == plan and drawing.strokes.size == text.word_list().size
+  }
+
   claim every saved: Drawing {
-    if saved.room.plan == plan and spells(text, saved) { result is some(drawing) and drawing.strokes == saved.strokes }
+    if saved.room.plan == plan and spells(text, saved) {
+      result is some(drawing) and drawing.strokes == saved.strokes
+    }
   }
 
   var strokes = List<Stroke>()

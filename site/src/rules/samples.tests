@@ -46,7 +46,8 @@ pub fn maze() -> Drawing {
   drawing
 }
 
-pub const maze_strokes = "56,15,{"8".repeat(64)}9{"6".repeat(48)}9{"8".repeat(9)} 126,90,{"2".repeat(60)}"
+pub const maze_strokes =
+  "56,15,{"8".repeat(64)}9{"6".repeat(48)}9{"8".repeat(9)} 126,90,{"2".repeat(60)}"
 
 // A well-formed dare, which needn't keep the rules.
 pub fn dare_text(layout: Plan, strokes: Str) -> Text {

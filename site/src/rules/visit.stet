@@ -145,9 +145,10 @@ pub fn Visit.redo(edit self) -> Bool {
 
 fn Visit.change_to(edit self, take next: Drawing) {
   proved require @floor.level.admits(next.room.plan)
+  proved require @floor.level == :spare or next.room.plan == @floor.drawing.room.plan
   claim @floor.drawing == next and @is_one_change_after(old self)
 
-  floor = Floor(@floor.level, next)
+  floor = Floor(@floor.level, next, dare: @floor.dare)
   @history.record(replace(edit @floor, floor))
   @refusal = none
 }
