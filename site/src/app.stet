@@ -4,6 +4,7 @@ import widgets/tooltips
 import ./bedtime { Bedtime, NightClock, Verdict }
 import ./chalk_box { ChalkBox }
 import ./commands { run }
+import ./dares { DareButton }
 import ./forecast { Forecast }
 import ./game
 import ./help { Help }
@@ -22,6 +23,7 @@ claim never uses Storage.set except [
   progress.keep_level,
   progress.keep_floor,
   progress.keep_night,
+  progress.keep_dare,
   SoundSwitch,
 ]
 
@@ -57,6 +59,7 @@ view Page() {
         if game.level == :spare {
           <div class="own-room">
             if vigil.phase == :evening { <FurnishButton/> }
+            <DareButton/>
           </div>
         }
         <Bedtime/>

@@ -5,7 +5,7 @@ import ./commands { Order, run }
 import ./game
 import ./level { lessons }
 import ./progress
-import ./rules/night { clock_time }
+import ./rules/night { clock_time, first_arrival }
 import ./vigil
 import ./words { verdict }
 
@@ -23,6 +23,9 @@ pub view Verdict() {
   <section class="verdict" class.won={game.drawing.lasts_until_dawn()} role="alert">
     <h3>{@headline}</h3>
     <p>{verdict(game.drawing.routes)}</p>
+    if game.to_beat is some(arrival) and first_arrival(game.drawing.routes) > arrival {
+      <p>"You've beaten the dare."</p>
+    }
     if game.drawing.lasts_until_dawn()
         and game.level.is_lesson()
         and lessons.all(level => progress.ledger.has_survived(level)) {

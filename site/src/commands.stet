@@ -1,9 +1,11 @@
 // What the buttons and their shortcuts do.
 import widgets/shortcuts { Command }
+import ./dares
 import ./game
 import ./hand { Tool }
 import ./hints
 import ./level { Level }
+import ./rules/dare { Dare }
 import ./rules/furnishing { Change }
 import ./vigil
 
@@ -18,6 +20,7 @@ pub type Order =
   | go_on
   | cancel
   | enter(Level)
+  | take_up(Dare)
 
 pub live keyed: List<Command<Order>> = [
   Command { id: :pick_up(:chalk), label: "Draw freehand", keys: "c" },
@@ -32,6 +35,7 @@ pub live keyed: List<Command<Order>> = [
 pub fn run(order: Order) {
   // A stroke that's half drawn mustn't land on a floor that has changed under it.
   hand.cancel()
+  dares.forget_smudge()
   if order != :go_on { vigil.relight() }
   match order {
     :pick_up(tool) => hand.pick_up(tool)
@@ -42,16 +46,15 @@ pub fn run(order: Order) {
     :hint => hints.ask()
     :hide_hints => hints.hide()
     :enter(level) => enter(level)
-    :go_on => {
-      hand.stop_furnishing()
-      vigil.go_on()
-    }
+    :take_up(dare) => game.take_up(dare)
+    :go_on => vigil.go_on()
     :cancel => {}
   }
+
+  if game.level != :spare or vigil.phase != :evening { hand.stop_furnishing() }
 }
 
 fn enter(level: Level) {
   hints.hide()
-  if level != :spare { hand.stop_furnishing() }
   game.enter(level)
 }

@@ -4,6 +4,8 @@ section { font-variant-numeric: lining-nums tabular-nums; }
 #score { color: var(--dim); line-height: 1; }
 #score strong { color: var(--chalk); font-size: 2.8rem; font-weight: 400; }
 
+#to-beat { color: var(--candle); line-height: 1; }
+
 section.holds { border-color: var(--candle); box-shadow: 0 0 22px #f6c56630; }
 section.holds #score strong, section.holds h2 span { color: var(--candle); }
 

@@ -8,7 +8,7 @@ import ./progress
 import ./rules/imp { Breed, Imp }
 import ./rules/night { clock_time, dawn, minutes_on, score }
 import ./rules/route { Route }
-import ./words { best_night }
+import ./words { night_length }
 
 pub view Forecast() {
   live minutes = score(hand.preview.routes)
@@ -17,10 +17,11 @@ pub view Forecast() {
     <h2>
       "Night used up "
       if progress.ledger.best_in(game.level) is some(best) {
-        <span id="best">{best_night(best)}</span>
+        <span id="best">"Best: {night_length(best)}"</span>
       }
     </h2>
     <p id="score"><strong>{@minutes}</strong> " of {dawn} minutes"</p>
+    if game.to_beat is some(arrival) { <p id="to-beat">"To beat: {night_length(arrival)}"</p> }
     <ul aria-label="When each imp reaches the bed">
       for route in hand.preview.routes key route.imp { <ImpRow route={route}/> }
     </ul>

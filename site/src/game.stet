@@ -1,8 +1,10 @@
 // The room that's being played, and the drawing on its floor.
 import ./level { Level }
 import ./progress
+import ./rules/dare { Dare }
 import ./rules/furnishing { Change }
 import ./rules/house { House }
+import ./rules/night { first_arrival }
 import ./rules/trail { Trail }
 import ./rules/visit { Visit }
 import ./sound
@@ -16,6 +18,10 @@ pub live drawing = @visit.floor.drawing
 pub live dare = @visit.floor.dare
 pub live plan = @drawing.room.plan
 
+// In the Guest Room, this gives the hints and the time to beat.
+pub live senders_drawing = @dare?.senders_drawing()
+pub live to_beat = @senders_drawing.map(theirs => first_arrival(theirs.routes))
+
 live saved = progress.ledger.entry_in(@level)
 
 // Whatever has been drawn, rubbed out, furnished, undone or redone has been saved.
@@ -27,6 +33,10 @@ tested claim if @visit.history.can_undo() or @visit.history.can_redo() {
 task follow_other_tabs {
   restart on @saved
 
+  follow_the_ledger()
+}
+
+fn follow_the_ledger() {
   if @saved != @visit.floor.entry() { @visit = visit_to(or_garret(@level)) }
 }
 
@@ -59,6 +69,15 @@ pub fn enter(next: Level) {
   entered = @house.enter(next, progress.ledger)
   @house.leave(replace(edit @visit, entered))
   progress.keep_level(next)
+}
+
+pub fn take_up(sent: Dare) {
+  progress.keep_dare(sent)
+  enter(:guest)
+  follow_the_ledger()
+
+  // This tab may have been in the Guest Room already, while another went elsewhere.
+  progress.keep_level(:guest)
 }
 
 pub fn draw(trail: Trail) {

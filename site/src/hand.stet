@@ -1,4 +1,5 @@
 // The player's hand: what it holds, where it is, and the gesture that it's in the middle of.
+import ./dares
 import ./game
 import ./rules/drawing { Drawing, Trial }
 import ./rules/furnishing { Change, Fitting, Objection, fitting_of }
@@ -38,6 +39,8 @@ live trial: Trial? = if @is_down and @tool is :chalk | :ruler {
 
 pub live job: Job? = if @tool is :furnish(job) { job } else { none }
 
+tested claim if @job is not none { game.level == :spare and vigil.phase == :evening }
+
 // The furnishing that would be tried if the hand were lifted now.
 pub live change: Change? = if @job is some(job)
     and @path.cells.first() is some(start)
@@ -73,6 +76,13 @@ live rag_index: Int? = if @tool == :rag and vigil.phase == :evening and @place i
 
 pub live stroke_under_rag: Stroke? = @rag_index.map(index => game.drawing.strokes[index])
 
+// Another tab may open a different dare while a stroke is under way.
+task let_go_with_the_dare {
+  restart on game.dare
+
+  cancel()
+}
+
 fn last_stroke_near(drawing: Drawing, cells: [Cell]) -> Int? {
   for cell in reverse cells {
     if drawing.stroke_near(cell, rag_reach) is some(index) { return index }
@@ -94,6 +104,7 @@ pub fn press(cell: Cell) {
   // A second press would throw away the stroke that's under way.
   proved require @path.cells.is_empty()
 
+  dares.forget_smudge()
   if vigil.phase != :evening { return }
   @place = cell
   @path = Trail.at(cell)

@@ -1,4 +1,4 @@
-// The master's strokes, given away one at a time for the player to trace.
+// The master's strokes, or those of a dare's sender, given away one at a time to be traced.
 import icons { Icon }
 import ./commands { run }
 import ./game
@@ -9,13 +9,23 @@ const most_of_a_circle = 1300
 
 var times_asked = 0
 
-live trails = masters_trails(game.level)
+live trails = match game.senders_drawing {
+  some(theirs) => theirs.strokes.map(stroke => stroke.trail)
+  none => masters_trails(game.level)
+}
+
+task hide_for_a_new_dare {
+  restart on game.dare
+
+  hide()
+}
 
 // The very first circle is shown unasked, so that a new player has somewhere to begin.
 pub live is_first_lesson =
   game.level == :garret and game.drawing.strokes.sum(stroke => stroke.cost) < most_of_a_circle
 
-live count = if @is_first_lesson { max(@times_asked, 1) } else { @times_asked }
+// A new dare may have fewer hints, and be drawn before they've been hidden.
+live count = if @is_first_lesson { max(@times_asked, 1) } else { min(@times_asked, @trails.size) }
 
 pub live shown = @trails[..@count].map(trail => Stroke(game.drawing.room.plan, trail))
 

@@ -1,4 +1,5 @@
 // The line under the room, which says whatever matters most just now.
+import ./dares
 import ./game
 import ./hand
 import ./hints
@@ -12,6 +13,7 @@ const first_lesson =
   "Your first night. Drag to trace the circle, but leave its gap: a closed circle doesn't work."
 
 fn current_warning() -> Text? {
+  if dares.is_smudged { return "That dare is smudged, and can't be played." }
   if hand.sealed_imp is some(imp) {
     return "This stroke would seal {imp.breed.title} out, so it will be refused."
   }

@@ -47,7 +47,7 @@ task pass_time {
 
 // A night belongs to one drawing, and another tab may change that.
 task end_with_drawing {
-  restart on game.drawing.strokes, game.plan
+  restart on game.drawing.strokes, game.plan, game.dare
 
   relight()
 }

@@ -61,8 +61,8 @@ pub fn verdict(routes: [Route]) -> Text {
   "Your drawing used up all {dawn} minutes. The sun turned the imps to stone, with {margin} to spare."
 }
 
-pub fn best_night(arrival: Int) -> Text {
-  if arrival > dawn { "Best: {dawn} + {arrival - dawn}" } else { "Best: {arrival}" }
+pub fn night_length(arrival: Int) -> Text {
+  if arrival > dawn { "{dawn} + {arrival - dawn}" } else { "{arrival}" }
 }
 
 expect [0, 7, 3200].map(inches) == ["0.0", "0.7", "320.0"]
