@@ -139,9 +139,28 @@ dialog.help li + li { margin-top: 0.4rem; }
   .game > header { margin-bottom: 0.75rem; padding-inline: 0.4rem; }
   h1 { font-size: 1.45rem; }
   [role="tablist"] { order: 1; flex-wrap: wrap; justify-content: space-between; gap: 0 0.5rem; width: 100%; }
-  [role="tab"] { font-size: 0.9rem; }
+  [role="tab"] { flex: 1 0 21%; justify-content: center; font-size: 0.9rem; }
   .room { grid-template: "stage" "notice" "panel" / minmax(0, 1fr); }
   .notice { min-height: 4.75rem; padding-top: 0.5rem; font-size: 1rem; }
   .panel > [aria-label="Forecast"] { order: 1; }
   .panel:not(:has(.verdict)) > button { order: 2; }
+}
+
+/* In a small window that's wider than it's tall, the header shrinks to keep eight tabs in its row. */
+@media (orientation: landscape) and (width > 40rem) and ((max-width: 66rem) or (max-height: 40rem)) {
+  .game > header { flex-wrap: nowrap; gap: 0.75rem; }
+  h1 { font-size: 1.1rem; white-space: nowrap; }
+  [role="tablist"] { gap: 0.75rem; min-width: 0; overflow-x: auto; }
+  [role="tab"] { height: 2.5rem; font-size: 0.85rem; }
+}
+
+/* On a phone that's on its side, the room and its line fill the height, and only the panel scrolls. */
+@media (width > 40rem) and (max-height: 30rem) {
+  .game { max-width: 56rem; padding: 0 0.75rem; }
+  .game > header { min-height: 2.75rem; }
+  .room { gap: 0 0.75rem; }
+  .room > .stage { justify-self: center; width: min(100%, (100dvh - 5.75rem) * 4 / 3); }
+  .notice { min-height: 3rem; padding-top: 0.3rem; font-size: 0.9rem; line-height: 1.2; }
+  .panel { max-height: calc(100dvh - 2.75rem); padding-bottom: 0.5rem; overflow-y: auto; }
+  .panel > * { flex: none; }
 }

@@ -1,5 +1,9 @@
+import json
 import test_tabs { TestColor, css }
-import ./player { color_on, open_game }
+import ./level { Level }
+import ./player { color_on, draw, open_game, open_maze, text_of }
+import ./rules/plan { Kind }
+import ./rules/samples { dare_text, maze_room, maze_strokes, piece, room_with }
 
 with test_tabs
 
@@ -25,6 +29,23 @@ test "a piece of furniture is painted over just the cells that it takes up" {
   }
 }
 
+test "the smallest piece of each kind has no part of its picture on the floor beside it" {
+  set_time_limit(120s)
+  pieces =
+    Kind.all.map(kind => piece(kind, 12 + 24 * (Int(kind) % 6), 10 + 90 * (Int(kind) / 6), 8, 8))
+  tab = open_game()
+  tab.store(:local, "progress", json.object().put("spare_layout", room_with(pieces)).finish())
+  tab.click("Spare Room")
+  for small in pieces {
+    (left, middle) = (small.area.left, small.area.top + 3)
+    for x in [left - 3, left, left + 10] {
+      color = color_on(tab, "#scenery", x, middle)
+      is_brighter_than_the_floor = max(color.r, color.b) > 70
+      expect is_brighter_than_the_floor == (x == left)
+    }
+  }
+}
+
 test "the lesson opens and closes, and its keys don't reach the game" {
   tab = open_game()
   tab.click("How to play")
@@ -44,6 +65,33 @@ test "the busiest room fits a laptop, and a phone either way up" {
     tab.resize(width, height)
     expect not tab.overflows_horizontally(css("html"))
   }
+}
+
+test "all eight tabs can be reached on a phone either way up, with no scrolling sideways" {
+  set_time_limit(120s)
+  tab = open_game()
+  (width, height) = each((390, 800), (844, 390))
+  tab.resize(width, height)
+  tab.visit("/#dare={dare_text(maze_room, maze_strokes)}")
+  boxes = tab.bounding_boxes(css("[role=tab]"))
+  expect boxes.size == 8 and boxes.all(box => box.x >= 0.0 and box.x + box.width <= F64(width))
+  for level in Level.all {
+    tab.click(level.title)
+    expect text_of(tab, "[aria-selected=true]") == level.title
+    expect not tab.overflows_horizontally(css("html"))
+  }
+}
+
+test "the room and its longest line both fit a phone on its side" {
+  set_time_limit(120s)
+  tab = open_maze()
+  tab.visit("/#dare={dare_text(maze_room, maze_strokes)}")
+  tab.resize(844, 390)
+  for button in ["Spare Room", "Furnish", "Remove"] { tab.click(button) }
+  draw(tab, [(115, 95)])
+  (room, line) = (tab.bounding_box(css(".stage")), tab.bounding_box(css(".alarming")))
+  expect tab.bounding_box(css("h1")).y >= 0.0 and room.height > 280.0
+  expect room.y + room.height <= line.y and line.y + line.height <= 390.0
 }
 
 test "the sound stays off once it's been turned off" {

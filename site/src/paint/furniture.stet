@@ -2,7 +2,7 @@
 // player has to join the chalk to.
 import browser
 import random { Rng }
-import ../rules/plan { Piece }
+import ../rules/plan { Kind, Piece }
 import ./pen { Pen, Point, box, disc, glow, outline, oval, placed, shape }
 import ./round_furniture { paint_barrel, paint_cauldron, paint_fern, paint_pillar, paint_stool }
 
@@ -15,7 +15,24 @@ pub fn paint_piece(pen: Pen, piece: Piece, edit rng: Rng) {
   // Each is painted about its middle, lying from left to right, and reaches to `x` and `y`.
   (x, y) = (max(across, down) / 2.0, min(across, down) / 2.0)
   angle = if down > across { 90.0.to_radians() } else { 0.0 }
-  placed(pen, Point(left + across / 2.0, top + down / 2.0), angle, () => match piece.kind {
+  placed(pen, Point(left + across / 2.0, top + down / 2.0), angle, () => {
+    (least_x, least_y) = least_reach(piece.kind)
+    scale = min(1.0, min(x / least_x, y / least_y))
+    pen.scale(scale, scale)
+    paint_kind(pen, piece.kind, x / scale, y / scale, edit rng)
+  })
+}
+
+// How far a picture has to reach for all that's on it to fit. In a smaller piece, it's shrunk.
+table least_reach(kind: Kind) -> (F64, F64) {
+  :wardrobe => (13.0, 6.0)
+  :desk     => (12.0, 6.0)
+  :hearth   => (13.0, 6.0)
+  else      => (4.0, 4.0)
+}
+
+fn paint_kind(pen: Pen, kind: Kind, x: F64, y: F64, edit rng: Rng) {
+  match kind {
     :wardrobe => paint_wardrobe(pen, x, y)
     :bookcase => paint_bookcase(pen, x, y, edit rng)
     :chest => paint_chest(pen, x, y)
@@ -27,7 +44,7 @@ pub fn paint_piece(pen: Pen, piece: Piece, edit rng: Rng) {
     :stool => paint_stool(pen, x)
     :pillar => paint_pillar(pen, x)
     :fern => paint_fern(pen, x, edit rng)
-  })
+  }
 }
 
 // A rectangle about the middle.
@@ -54,7 +71,21 @@ fn paint_sleeping_cat(pen: Pen) {
   outline(pen, "#4a281c", 0.22, "M-4.2 0.6 q0.45 0.5 0.9 0 M-2.3 0.6 q0.45 0.5 0.9 0")
 }
 
+// A deep bookcase has several rows of books.
 fn paint_bookcase(pen: Pen, x: F64, y: F64, edit rng: Rng) {
+  shelves = (y / 4.0).floor().to_int_clamped(1, 99)
+  half = y / F64(shelves)
+  for shelf in 0..shelves {
+    placed(
+      pen,
+      Point(0.0, F64(2 * shelf + 1) * half - y),
+      0.0,
+      () => paint_shelf(pen, x, half, edit rng),
+    )
+  }
+}
+
+fn paint_shelf(pen: Pen, x: F64, y: F64, edit rng: Rng) {
   bindings = ["#964242", "#3f6f68", "#b3873f", "#4c5a8f", "#6f4a75", "#b9a883"]
   slab(pen, "#74492c", x, y)
   slab(pen, "#26160f", x - 0.8, y - 0.8)
@@ -107,7 +138,7 @@ fn paint_open_book(pen: Pen) {
 fn paint_hearth(pen: Pen, x: F64, y: F64, edit rng: Rng) {
   slab(pen, "#635a6c", x, y)
   box(pen, "#140c0e", 4.0 - x, -y, 2.0 * x - 8.0, 2.0 * y - 2.5, corner: 1.5)
-  glow(pen, "255 120 40", 0.6, 0.0, -1.0, 1.3 * x)
+  glow(pen, "255 120 40", 0.6, 0.0, -1.0, min(1.3 * x, 3.6 * y))
   for _ in 0..60 {
     ember = "hsl({8 + rng.below(36)} 100% {42 + rng.below(22)}%)"
     disc(pen, ember, x * (rng.float() - 0.5), y * (rng.float() - 0.7), 0.2 + 0.5 * rng.float())

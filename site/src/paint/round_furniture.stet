@@ -21,7 +21,7 @@ pub fn paint_cauldron(pen: Pen, radius: F64, edit rng: Rng) {
   disc(pen, "#514e5e", 0.0, 0.0, radius)
   disc(pen, "#1b1a24", 0.0, 0.0, radius - 1.2)
   disc(pen, "#6a3fa6", 0.0, 0.0, radius - 2.0)
-  glow(pen, "200 140 255", 0.55, 0.0, 0.0, 1.9 * radius)
+  glow(pen, "200 140 255", 0.55, 0.0, 0.0, min(1.9 * radius, radius + 9.0))
   for _ in 0..9 {
     (x, y) = (radius * (rng.float() - 0.5), radius * (rng.float() - 0.5))
     ring(pen, "#ecd9ffb0", x, y, 0.3 + 0.8 * rng.float(), 0.2)

@@ -22,7 +22,13 @@ pub fn paint_scenery(pen: Pen, level: Level, plan: Plan) {
   }
 
   glow(pen, "255 185 105", 0.2, F64(plan.bed.left + 10), F64(plan.bed.top + 10), 85.0)
-  for piece in plan.furniture { paint_piece(pen, piece, edit rng) }
+  for piece in plan.furniture {
+    // Where furniture comes and goes, one piece mustn't reshuffle the others' books, or the walls.
+    var own = copy rng
+    paint_piece(pen, piece, edit own)
+    if level.is_lesson() { rng = copy own }
+  }
+
   paint_bed(pen, plan.bed)
   paint_walls(pen, edit rng)
   for imp in plan.imps { paint_mousehole(pen, imp.hole) }
