@@ -71,9 +71,22 @@ pub fn drawing_with(plan: Plan, take strokes: List<Stroke>) -> Trial {
     :refused(_) => false
   }
 
+  // Strokes that any drawing has are never refused in its plan.
+  claim every other: Drawing {
+    if other.room.plan == plan and other.strokes == old strokes { result is :allowed(_) }
+  }
+
   chalk_left = Int(plan.chalk) - strokes.sum(stroke => stroke.cost)
   if chalk_left < 0 { return :refused(:too_little_chalk) }
   room = Room(plan)
+  prove every other: Drawing {
+    if other.room.plan == plan and other.strokes == strokes {
+      every imp: Imp { not room.seals_out(marks_in(strokes), imp) }
+    }
+  } by {
+    seals_nobody_out(other, room)
+  }
+
   match room.passage(strokes.flat_map(stroke => stroke.marks)) {
     :sealed_to(imp) => :refused(:seals_out(imp))
     :open(routes) => :allowed(Drawing { room: Frozen.of(room), strokes, chalk_left, routes })
@@ -250,6 +263,16 @@ pub proof fn next_stroke_is_allowed(whole: Drawing, part: Drawing) {
   prove every mark in marks { marks_in(whole.strokes).has(mark) }
   prove every i, imp in whole.room.plan.imps {
     is_way(imp, part.room.solids + marks, part.room.plan.bed, whole.routes[i].cells)
+  }
+}
+
+// A drawing's strokes seal nobody out of any room that has its plan.
+pub proof fn seals_nobody_out(drawing: Drawing, room: Room) {
+  require room.plan == drawing.room.plan
+  claim every imp: Imp { not room.seals_out(marks_in(drawing.strokes), imp) }
+
+  prove every i, imp in room.plan.imps {
+    is_way(imp, room.solids + marks_in(drawing.strokes), room.plan.bed, drawing.routes[i].cells)
   }
 }
 
