@@ -46,6 +46,9 @@ pub fn read_drawing(plan: Plan, text: Str) -> Drawing {
     if saved.room.plan == plan and spells(text, saved) { result.strokes == saved.strokes }
   }
 
+  // This takes one search, where 200 dots that are drawn one by one take over a second.
+  if read_whole_drawing(plan, text) is some(whole) { return whole }
+
   var drawing = Drawing(plan)
   for done, word in text.words().list() {
     invariant every saved: Drawing {
