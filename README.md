@@ -47,7 +47,7 @@ It starts with the Garret's bed, Grub and 320 inches, and has no hints. While th
 - A round piece takes the shorter side of the box that's dragged, at its top left. An imp stands at the nearest cell on the outline from (8,8) to (151,111), and the top or bottom wins a tie.
 - A change that leaves the layout as it was is no step of Undo. Leaving the room, blowing out the candle or taking up a drawing tool ends the furnishing.
 - The room keeps one best, with the layout that earned it. That best and its sun show only in that layout, and a night in another replaces it. The order in which things were put down makes no difference to a layout.
-- A saved layout that can't be read, or that breaks a rule by itself, is passed over with its drawing. If the layout is sound and a saved stroke is refused in it, just that stroke is left out, as in any room.
+- A saved layout that can't be read, or that breaks a rule with its strokes there, is passed over with its drawing. A saved stroke that can't be read is just left out, as in any room. Only a stroke's path is saved, so if a save is edited to put a piece on part of one, it's read as passing over that piece.
 - "On to the …" and "an apprentice no longer" count only the first six rooms, and show only in them.
 
 ### Dares

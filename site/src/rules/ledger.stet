@@ -3,11 +3,10 @@
 import json { Json }
 import ../level { Level, plan_of }
 import ./dare { Dare }
-import ./drawing { drawing_with }
 import ./floor { Entry, Floor }
 import ./layout { Layout, is_same_layout }
 import ./night { dawn, first_arrival }
-import ./notation { read_drawing, write_drawing }
+import ./notation { read_drawing, read_whole_drawing, without_garbled_strokes, write_drawing }
 import ./plan { Plan }
 
 pub type Ledger {
@@ -45,7 +44,8 @@ pub fn Ledger.new() -> Ledger { Ledger {} }
 // The text may have been changed by anyone. This is none if it isn't a JSON object.
 pub fn read_ledger(text: Str) -> Ledger? {
   var ledger = try decode(text)
-  if ledger.spare_layout is some(layout) and drawing_with(layout, []) is :refused(_) {
+  strokes = without_garbled_strokes(ledger.text_in(:spare))
+  if ledger.spare_layout is some(layout) and read_whole_drawing(layout, strokes) is none {
     ledger.spare_layout = none
   }
 

@@ -86,7 +86,13 @@ test "the Spare Room's layout, drawing and best read back" {
 
 test "a bad layout is passed over with its drawing, and costs no other room anything" {
   walled = room_with([piece(:bookcase, 40, 4, 8, 60), piece(:bookcase, 40, 64, 8, 48)])
-  lawless = [walled, room_with([piece(:crate, 70, 50, 8, 8)]), Plan { ..maze_room, imps: [] }]
+  lawless = [
+    walled,
+    room_with([piece(:crate, 70, 50, 8, 8)]),
+    Plan { ..maze_room, imps: [] },
+    Plan { ..maze_room, chalk: 1790 },
+    room_with(maze_room.furniture + [piece(:crate, 134, 90, 22, 10)]),
+  ]
   saved = ledger_with_the_maze()
   for bad in junk + lawless.map(plan => json.encode(plan)) {
     ledger =
@@ -94,6 +100,12 @@ test "a bad layout is passed over with its drawing, and costs no other room anyt
     expect ledger.entry_in(:spare) == Ledger().entry_in(:spare) and ledger.best_in(:spare) is none
     expect ledger.text_in(:library) == "60,76," and ledger.best_in(:library) == 400
   }
+}
+
+test "a garbled stroke costs the Spare Room neither its layout nor its other strokes" {
+  text = json.encode(ledger_with_the_maze()).replace(" 126,90,", " nonsense 126,90,")
+  ledger = read_ledger(text) else panic("unread")
+  expect ledger.floor_in(:spare).entry() == Floor(:spare, maze()).entry()
 }
 
 test "the Spare Room's best is kept by a worse night in its layout, and replaced by one in another" {

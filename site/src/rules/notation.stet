@@ -96,6 +96,10 @@ pub fn read_whole_drawing(plan: Plan, text: Str) -> Drawing? {
   if drawing_with(plan, strokes) is :allowed(drawing) { drawing } else { none }
 }
 
+pub fn without_garbled_strokes(text: Str) -> Text {
+  text.words().list().filter(word => read_trail(word) is not none).join(" ")
+}
+
 // A reload, or a visit to another room, costs the player no stroke, no chalk and no time.
 pub proof fn reads_back_as_saved(drawing: Drawing) {
   claim if read_drawing(drawing.room.plan, write_drawing(drawing)) returns again {
