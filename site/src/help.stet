@@ -36,6 +36,9 @@ pub view Help() {
         <li>
           "Your score is the minutes until the first imp gets to the bed. Once you can last the night, see how many you can have to spare."
         </li>
+        <li>
+          "The Spare Room is yours to furnish. Once it lasts until dawn, copy a dare, and send the link to a friend."
+        </li>
       </ul>
       <details>
         <summary>"Keys"</summary>
