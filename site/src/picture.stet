@@ -10,14 +10,20 @@ import ./paint/evening { paint_evening }
 import ./paint/night { paint_night }
 import ./paint/pen { Pen, clean_pen }
 import ./paint/routes { paint_lane }
+import ./rules/furnishing { Objection }
 import ./rules/stroke { Stroke }
 import ./vigil
 
 // These stay red after a refusal, so that the player can find them with the rag.
-pub live strokes_in_the_way: List<Stroke> = match (hand.objection, game.visit.refusal) {
-  (some(:disturbs(strokes)), _) => strokes
-  (_, some(:furnishing(:disturbs(strokes)))) if hand.change is none => strokes
-  else => []
+pub live strokes_in_the_way: List<Stroke> = if latest_objection() is some(:disturbs(strokes)) {
+  strokes
+} else {
+  []
+}
+
+fn latest_objection() -> Objection? {
+  if hand.change is not none { return hand.objection }
+  if game.visit.refusal is some(:furnishing(objection)) { objection } else { none }
 }
 
 pub fn paint_chalk(pen: Pen) {
