@@ -77,16 +77,33 @@ These hold for every room and every drawing. The page keeps its state in types t
 
 **Rooms and undo**
 
-- The drawing is always on the plan of the room that's being played, even after an undo or a redo. Leaving or entering a room touches no other room's Undo or Redo.
-- Coming back to a room gives just the drawing, Undo and Redo that were left there, so long as that's still the drawing that's saved. Any other visit begins with the room's saved drawing, and nothing to undo or redo. Neither begins with a refusal.
+- In each of the six rooms, the drawing is always on that room's plan, even after an undo or a redo. Leaving or entering a room touches no other room's Undo or Redo.
+- Coming back to a room gives just the drawing, Undo and Redo that were left there, so long as its drawing, layout and dare are still those that are saved. Any other visit begins with the room's saved drawing, and nothing to undo or redo. Neither begins with a refusal.
 - Undo, straight after a change, brings back just the floor from before it. Redo reverses an undo, and Undo a redo. A change leaves nothing to redo.
+
+**Furnishing**
+
+- No furnishing, Undo, save or link gives a room where an imp is sealed out, since every drawing has a route for every imp.
+- The Spare Room's and the Guest Room's layouts always keep the limits. Everything in them is on the floor, and no two things share a cell.
+- Furnishing never changes a stroke's marks, or what erasing it returns.
+- A change that's allowed is one step of Undo, unless it changes nothing. One that's refused, or tried in another room, changes neither the floor nor what can be undone.
+- Given the layout that a change would make, reasons 3 to 5 are only given when they're true and no earlier one is, with just the strokes that are in the way, or the widest imp. Working out that layout, and refusing no more than reasons 1 and 2 ask, are only tested.
+- No cell of the outline is nearer to a press than the one that's found for a mousehole.
+
+**Dares**
+
+- A dare's text reads back with exactly the layout, strokes and first arrival that were sent.
+- Any dare that's read can be won with its chalk: each of its sender's strokes is allowed in turn, and together they last until dawn.
+- Keeping a dare in the `Ledger` touches no other room's layout, drawing or best. The same dare changes nothing, and another leaves a clean floor and no best.
+
+These stop at the address bar and the clipboard, which are only tested.
 
 **Saving**
 
 - A drawing's text reads back with the same strokes, the same chalk left and the same time for each imp, though every stroke is drawn again under the rules.
-- Keeping a room's drawing or its night in the `Ledger` touches no other room, and the ledger gives that room the same strokes back.
-- A night sets a room's best to the greater of its first arrival and the old best, and only a dawn earns a sun. No method of the ledger lowers or forgets a best.
-- Apart from the sound switch, the page saves only through the three functions in progress.stet, and only the function that ends a night calls the one for a best. The compiler checks both. That each of the three just calls the ledger's method is only tested.
+- Keeping a room's drawing or its night in the `Ledger` touches no other room, and the ledger gives that room the same layout and strokes back, unless its dare has since been replaced.
+- A night sets a room's best to the greater of its first arrival and the old best in that layout, and only a dawn earns a sun. The Spare Room's best shows in no other layout, and a night of a dare that has been replaced sets none. No method of the ledger lowers or forgets a best in the six rooms.
+- Apart from the sound switch, the page saves only through the four functions in progress.stet, and only the function that ends a night calls the one for a best. The compiler checks both. That each of the four just calls the ledger's method is only tested.
 - A tab reads what's saved again before it saves a drawing. That it then keeps another tab's strokes is only tested.
 
 These stop at the JSON and the browser's storage, which are only tested.
@@ -102,25 +119,27 @@ The proofs are about calls that return, so they don't say that a search ends, or
 
 ## What's checked as it runs
 
-- That a room's own furniture seals no imp out. A test opens all six rooms.
+- That a room's own furniture seals no imp out. A test opens all six rooms, and a saved layout or dare is searched as it's read.
 - That the stroke to be erased is one of the drawing's. It's proved that the search under the rag finds a stroke within its reach if there is one, and no other, but not that the hand passes that on.
 
 ## What's only tested
 
-- The definitions that the claims share with the code: the shapes of the furniture, which cells are neighbors or bare floor, what counts as a shake, whether a drawing is still the one that's saved, the imps' paces, a stroke's extra 3 inches, and how a time is written. Routes are also compared with a plain search that has its own discs and steps.
-- That each room can be won with its chalk, by drawing its hints.
+- The definitions that the claims share with the code: the shapes of the furniture, which cells are neighbors or bare floor, what counts as a shake, whether a drawing is still the one that's saved, whether two layouts or dares are the same, the imps' paces, a stroke's extra 3 inches, and how a time is written. Routes are also compared with a plain search that has its own discs and steps.
+- That each of the six rooms can be won with its chalk, by drawing its hints.
 - That a ring or a wall is drawn once it has the gap that its refusal asked for. The gap still has to be where the imps can get to it.
 - Turning a pointer's or a key's moves into cells, that a line is straight and a shaky one is smoothed, and that the rag prefers the nearest stroke.
+- Which furnishing a gesture stands for, what a held piece shows, and whether a dare is beaten.
+- That the page fits a phone either way up, and that the smallest pictures stay on their pieces. Larger ones were only looked at.
 - What the page shows: its figures, the rest of its words, how fast the night passes, an imp's place between two steps, and sample pixels of the furniture, chalk, routes and imps.
 - Long runs of changes, undos and redos, which are compared with a plain list of versions, and that they stay in the room. So is that the page puts each room's Undo away as it leaves, and asks for it on coming back.
 - That every change is saved, that the line that's held ends under the hand, and that the night that's playing belongs to the drawing on the floor and has ended before its verdict shows. These are checked after every event in every page test.
-- That the saved JSON reads back, and that a bad entry in it costs the others nothing. Both are tried on generated ledgers.
+- That the saved JSON reads back, and that a bad entry in it costs the others nothing. Both are tried on generated ledgers, and on a list of bad layouts and dares.
 - Reloading, two tabs at once, double clicks, when a refusal goes, and gestures that are interrupted.
 
 Nothing checks what the sounds are like.
 
 ## The code
 
-site/src/rules has the rules, with no vars or views. site/src/paint has the pictures. Beside them, game.stet keeps the drawing in a `Visit` and the rooms that were left in a `House`, hand.stet the gesture in a `Trail`, vigil.stet the night in a `Playback`, and progress.stet what's saved in a `Ledger`. The other files are the views and the rooms.
+site/src/rules has the rules, with no vars or views. site/src/paint has the pictures. Beside them, game.stet keeps the drawing in a `Visit` and the rooms that were left in a `House`, hand.stet the gesture in a `Trail`, vigil.stet the night in a `Playback`, and progress.stet what's saved in a `Ledger`. workbench.stet has the tools for furnishing, and dares.stet copies and opens links. The other files are the views and the rooms.
 
-The page uses Stet's look, icons, tabs, dialog, tooltips, shortcuts and extra/undo. It leaves out toasts, since a warning has to come and go with the stroke that's being held, and not with a timer.
+The page uses Stet's look, icons, tabs, dialog, tooltips, shortcuts and extra/undo. It leaves out toasts, since a warning has to come and go with the stroke that's being held, and not with a timer. The kinds of furniture and the breeds are plain words, so they're in the browser's own lists.
