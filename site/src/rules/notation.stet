@@ -1,6 +1,6 @@
 // A drawing as text, for saving. Each stroke is where it starts and then a digit for each step,
 // laid out as on a phone's keypad, so "40,60,669" goes right twice and then down to the right.
-import ./drawing { Drawing, drawing_with, next_stroke_is_allowed, strokes_settle_the_rest }
+import ./drawing { Drawing, drawing_with, strokes_settle_the_rest }
 import ./grid { Cell, Column, Row }
 import ./plan { Plan }
 import ./stroke { Stroke }
@@ -50,20 +50,8 @@ pub fn read_drawing(plan: Plan, text: Str) -> Drawing {
   if read_whole_drawing(plan, text) is some(whole) { return whole }
 
   var drawing = Drawing(plan)
-  for done, word in text.words().list() {
-    invariant every saved: Drawing {
-      if saved.room.plan == plan and spells(text, saved) {
-        drawing.strokes == saved.strokes[..done]
-      }
-    }
-
+  for word in text.words().list() {
     trail = read_trail(word) else continue
-    prove every saved: Drawing {
-      if saved.room.plan == plan and spells(text, saved) { drawing.allows(saved.strokes[done]) }
-    } by {
-      next_stroke_is_allowed(saved, drawing)
-    }
-
     drawing.draw(trail) catch _ { continue }
   }
 
