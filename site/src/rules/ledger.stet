@@ -103,6 +103,8 @@ pub fn Ledger.has_room(self, level: Level) -> Bool { level != :guest or @dare is
 
 // This is false once another dare has taken the place of the floor's.
 fn Ledger.has_place_for(self, floor: Floor) -> Bool {
+  claim result == (floor.level != :guest or (@dare is not none and floor.dare == @dare))
+
   @has_room(floor.level) and floor.dare == @dare_in(floor.level)
 }
 
