@@ -2,7 +2,7 @@
 
 A drawing puzzle for the browser. An apprentice's chalk circle only works if it has an opening, so you can't keep the imps out. Draw curls and baffles that join up with the furniture, until their shortest way to the bed lasts from midnight to dawn.
 
-Drag on the floor to draw, and the imps' routes and your score follow as you go. The ruler draws straight lines, and the rag rubs a stroke out. Then blow out the candle and watch the night. There are six rooms, each with hints, and the browser keeps your drawings. You can also furnish a Spare Room of your own, and send it to a friend as a dare. A finger or the keyboard works too, and the ? button lists the keys.
+Drag on the floor to draw, and the imps' routes and your score follow as you go. The ruler draws straight lines, the rag rubs a stroke out, and the thumb rubs out a bit of one. Then blow out the candle and watch the night. There are six rooms, each with hints, and the browser keeps your drawings. You can also furnish a Spare Room of your own, and send it to a friend as a dare. A finger or the keyboard works too, and the ? button lists the keys.
 
     stet run --watch                  # serves it at http://127.0.0.1:8080
     stet prove --thorough             # proves the claims
@@ -10,6 +10,10 @@ Drag on the floor to draw, and the imps' routes and your score follow as you go.
     stet release                      # writes the site to site/dist
 
 It's written in Stet, whose pages are experimental. It has only been tried in Chromium.
+
+## A question for the owner
+
+**Should splitting a stroke with the thumb cost 3 inches?** The thumb was asked to give back the length of line that's gone, and to leave ordinary strokes. But each ordinary stroke holds 3 inches more than its length, which the rag returns. So a rub in the middle of a line can't do both without making 3 inches of chalk from nothing. For now the new stroke's 3 inches come out of what's given back. If they were waived, a leftover would have to be a cheaper kind of stroke, and a friend who traced a dare's hints could run out of chalk.
 
 ## The rules
 
@@ -34,6 +38,15 @@ SPEC.md leaves the rest open, and this is what was decided.
 - Each saved drawing, each best and the latest room is read by itself. One that names an unknown room or can't be read is passed over, as is a best below 0, and the next save keeps the old text under the key "progress.replaced". If a room is listed twice, the last entry that can be read counts. Text that isn't a JSON object gives a fresh start, and is kept under the key "progress.unread".
 - All the rooms share one saved value. So if two tabs save within a few milliseconds, one change may be lost, even in different rooms.
 
+### The thumb
+
+- It acts once, where it's lifted. It takes the stroke with the nearest mark, the newest in a tie, and rubs out just those of its marks that are 4 inches or less from the hand. With no mark that near, it does nothing. Each rub is one step of Undo.
+- Whatever stays is one or more ordinary strokes, in the old one's place in the order. A leftover without a mark is dropped.
+- The line goes right up to the chalk that stays, even across furniture, so that furniture no longer counts as passed over. An end that the thumb didn't cut keeps its path.
+- It gives back the length of line that's gone, measured on bare floor as drawing measures it, less 3 inches for each leftover after the first. If no mark stays, it's the same as the rag.
+- So a small nick in the middle of a line can cost chalk. If there's too little in hand for that, the rub is refused, and changes nothing.
+- Until it's lifted, the marks that would go are gold, and the line under the room says what the rub would give back or cost. If it would be refused, they're red, and the line warns of that. The chalk left, the routes and the score follow once it's lifted.
+
 ### The Spare Room
 
 It starts with the Garret's bed, Grub and 320 inches, and has no hints. While the candle is lit, Furnish changes its *layout*: the furniture, the bed's place, the mouseholes and the chalk. The strokes stay, and each change is one step of Undo. A refused change does nothing, and gets the first reason that applies:
@@ -53,7 +66,7 @@ It starts with the Garret's bed, Grub and 320 inches, and has no hints. While th
 ### Dares
 
 - "Copy a dare" is enabled while the Spare Room's drawing lasts until dawn. The link ends in `#dare=` and then the layout and the strokes, as JSON in URL-safe base64. It shows for as long as the room is as it was copied.
-- Opening it shows the Guest Room, with that layout and a clean floor. The sender's strokes are its hints, and the time to beat is worked out from them. Only more whole minutes to spare beat it.
+- Opening it shows the Guest Room, with that layout and a clean floor. The sender's strokes are its hints, which it calls your friend's notes, and the time to beat is worked out from them. Only more whole minutes to spare beat it.
 - The Guest Room keeps its drawing and best until a dare with another layout or other strokes replaces it. A stroke or a night that another tab was in the middle of doesn't count toward the new dare.
 - A link that can't be read, breaks a rule of furnishing or drawing, or doesn't last until dawn is smudged, and changes nothing. The line under the room says so until the player next does something. Smudged or not, the dare leaves the address.
 
