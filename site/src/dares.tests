@@ -47,8 +47,10 @@ test "a friend plays a dare and beats it, and their own Spare Room is left alone
   expect chalk_left(tab) == "320.0 inches" and score_in(tab) == "88"
   expect text_of(tab, "#to-beat") == "To beat: 360 + 62"
   expect not tab.is_visible("Furnish") and not tab.is_visible("Copy a dare")
-  for button in ["Peek at your master's notes", "Show hint 2 of 2"] { tab.click(button) }
+  for button in ["Peek at your friend's notes", "Show hint 2 of 2"] { tab.click(button) }
   expect color_on(tab, "#chalk", 126, 50).a > 0
+  expect text_of(tab, ".notice")
+    == "Your friend chalked the golden marks. Trace them, or do better."
 
   win_the_garret(tab)
   expect verdict_in(tab).ends_with("with 62 minutes to spare. | Back to the drawing")
@@ -105,7 +107,7 @@ test "a tab follows another to a new dare, and leaves the old one's hints, Undo 
   set_time_limit(120s)
   first = open_link(link_to(maze_room, strokes: "{maze_strokes} 56,80,{"8".repeat(28)}"))
   draw(first, [(20, 20)])
-  for button in ["Sweep", "Peek at your master's notes", "Show hint 2 of 3", "Show hint 3 of 3"] {
+  for button in ["Sweep", "Peek at your friend's notes", "Show hint 2 of 3", "Show hint 3 of 3"] {
     first.click(button)
   }
 
@@ -114,7 +116,7 @@ test "a tab follows another to a new dare, and leaves the old one's hints, Undo 
   wait(200ms)
   first.pointer_up()
   expect text_of(first, "#to-beat") == "To beat: 360 + 62" and chalk_left(first) == "320.0 inches"
-  expect first.is_disabled("Undo") and first.is_visible("Peek at your master's notes")
+  expect first.is_disabled("Undo") and first.is_visible("Peek at your friend's notes")
 }
 
 test "a tab that hasn't heard that its dare has gone saves no stroke or night anywhere" {

@@ -48,6 +48,8 @@ pub view HintButton() {
       "Hide the hints"
     } else if @is_asked {
       "Show hint {@count + 1} of {@trails.size}"
+    } else if game.level == :guest {
+      "Peek at your friend's notes"
     } else {
       "Peek at your master's notes"
     }

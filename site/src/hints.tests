@@ -1,5 +1,5 @@
 import test_tabs { BrowserTab }
-import ./player { chalk_left, color_on, draw, open_game }
+import ./player { chalk_left, color_on, draw, open_game, text_of }
 
 with test_tabs
 
@@ -21,6 +21,8 @@ test "hints come one at a time, cost nothing, and stay in their room" {
   tab.click("Library")
   tab.click("Peek at your master's notes")
   expect shows_hint(tab, 40, 52) and not shows_hint(tab, 114, 64)
+  expect text_of(tab, ".notice")
+    == "Your master would chalk the golden marks. Trace them, or do better."
   tab.click("Show hint 2 of 3")
   tab.click("Show hint 3 of 3")
   expect shows_hint(tab, 114, 64) and chalk_left(tab) == "160.0 inches"

@@ -35,7 +35,8 @@ fn remark() -> Text {
   if hand.preview.lasts_until_dawn() { return "That will hold them. Blow out the candle!" }
   if hand.preview.chalk_left < crumb { return "Your chalk is all but gone. The rag gives it back." }
   if hints.is_asked {
-    return "Your master would chalk the golden marks. Trace them, or do better."
+    whose = if game.level == :guest { "Your friend chalked" } else { "Your master would chalk" }
+    return "{whose} the golden marks. Trace them, or do better."
   }
 
   if hints.is_first_lesson { first_lesson } else { story_of(game.level) }
