@@ -17,6 +17,9 @@ pub fn Trail.at(cell: Cell) -> Trail { Trail { cells: [cell] } }
 // The trail's first `size` cells.
 pub fn Trail.cut_to(self, size: Int) -> Trail { Trail { cells: @cells[..size] } }
 
+// The trail's cells at the positions `from..to`.
+pub fn Trail.between(self, from: Int, to: Int) -> Trail { Trail { cells: @cells[from..to] } }
+
 pub fn Trail.step_to(edit self, cell: Cell) {
   proved require if @cells.last() is some(last) { cell.is_within_a_step_of(last) }
 

@@ -1,0 +1,54 @@
+// What the thumb takes from a stroke, and what it leaves.
+import ./drawing { marks_in }
+import ./grid { Cell, step_length }
+import ./plan { Plan }
+import ./stroke { Stroke, crumb, marks_of }
+
+pub const thumb_reach = 4
+
+fn is_under_thumb(mark: Cell, hand: Cell) -> Bool {
+  mark.squared_distance_to(hand) <= thumb_reach * thumb_reach
+}
+
+// The line goes right up to the chalk that stays. So a step onto bare floor goes if the mark that
+// it makes does, or the mark before that.
+spec fn length_gone(plan: Plan, trail: [Cell], hand: Cell) -> Int {
+  last = trail.size - 1
+  if last < 1 { return 0 }
+  before = marks_of(plan, trail[..last]).last() else trail[last]
+  is_gone = plan.is_bare(trail[last])
+    and (is_under_thumb(trail[last], hand) or is_under_thumb(before, hand))
+  step = if is_gone { step_length(trail[last - 1], trail[last]) } else { 0 }
+  length_gone(plan, trail[..last], hand) + step
+}
+
+// The strokes that stay, in the order that they were drawn.
+fn leftovers_of(plan: Plan, stroke: Stroke, hand: Cell) -> List<Stroke> {
+  proved require stroke.is_made_in(plan) and not stroke.marks.is_empty()
+  claim marks_in(result) == stroke.marks.filter(mark => not is_under_thumb(mark, hand))
+  claim every leftover in result { leftover.is_made_in(plan) and not leftover.marks.is_empty() }
+  claim result.sum(leftover => leftover.cost)
+    == stroke.cost - length_gone(plan, stroke.trail.cells, hand) + crumb * (result.size - 1)
+
+  trail = stroke.trail
+  var leftovers = List<Stroke>(), is_cut = false
+
+  // The stretch of the trail that stays since the last cut, which is empty until it has a mark.
+  var from = 0, to = 0
+  for at, cell in trail.cells {
+    if not plan.is_bare(cell) { continue }
+    if is_under_thumb(cell, hand) {
+      if from < to { leftovers.push(Stroke(plan, trail.between(from, to))) }
+      (from, is_cut) = (to, true)
+    } else {
+      if is_cut and from == to { from = at }
+      to = at + 1
+    }
+  }
+
+  if from < to {
+    leftovers.push(Stroke(plan, trail.between(from, trail.cells.size)))
+  }
+
+  leftovers
+}
