@@ -185,7 +185,25 @@ pub fn Drawing.erase(edit self, index: Int) {
   claim never panics
   claim never fails
 
-  @chalk_left += @strokes.remove(index).cost
+  @wear_down(index, [])
+}
+
+// Puts what's left of a stroke in its place, and settles the difference in chalk.
+pub fn Drawing.wear_down(edit self, index: Int, leftovers: [Stroke]) {
+  spec was = old @strokes
+  spec refund = was[index].cost - leftovers.sum(leftover => leftover.cost)
+  proved require 0 <= index < @strokes.size and @chalk_left + refund >= 0
+  proved require every mark in marks_in(leftovers) { @strokes[index].marks.has(mark) }
+  proved require every leftover in leftovers {
+    leftover.is_made_in(@room.plan) and not leftover.marks.is_empty()
+  }
+
+  claim @chalk_left == old @chalk_left + refund
+  claim @room == old @room and @strokes == was[..index] + leftovers + was[index + 1..]
+  claim never panics
+
+  @chalk_left += @strokes[index].cost - leftovers.sum(leftover => leftover.cost)
+  @strokes = @strokes[..index] + leftovers + @strokes[index + 1..]
   marks = @strokes.flat_map(stroke => stroke.marks)
   passage = @room.passage(marks)
 

@@ -1,10 +1,35 @@
 // What the thumb takes from a stroke, and what it leaves.
-import ./drawing { marks_in }
+import ./drawing { Drawing, marks_in }
 import ./grid { Cell, step_length }
 import ./plan { Plan }
 import ./stroke { Stroke, crumb, marks_of }
 
 pub const thumb_reach = 4
+
+// `marks` go from the stroke at `index`. The refund is below 0 if the rub costs chalk.
+pub data Rub { index: Int, marks: List<Cell>, leftovers: List<Stroke>, refund: Int }
+
+// What the thumb would do if it were lifted here. This is none if no mark is in its reach.
+pub fn rub_at(drawing: Drawing, hand: Cell) -> Rub? {
+  claim result?.index == drawing.stroke_near(hand, thumb_reach)
+  claim if result is some(rub) {
+    stroke = drawing.strokes[rub.index]
+    gone = length_gone(drawing.room.plan, stroke.trail.cells, hand)
+    rub.marks == stroke.marks.filter(mark => is_under_thumb(mark, hand))
+      and marks_in(rub.leftovers) == stroke.marks.filter(mark => not is_under_thumb(mark, hand))
+      and rub.refund == gone - crumb * (rub.leftovers.size - 1)
+  }
+
+  index = try drawing.stroke_near(hand, thumb_reach)
+  stroke = drawing.strokes[index]
+  leftovers = leftovers_of(drawing.room.plan, stroke, hand)
+
+  // Each leftover pays its own crumb, since the rag gives one back for each.
+  refund = stroke.cost - leftovers.sum(leftover => leftover.cost)
+  Rub { index, marks: stroke.marks.filter(mark => is_under_thumb(mark, hand)), leftovers, refund }
+}
+
+pub fn Rub.is_affordable_in(self, drawing: Drawing) -> Bool { drawing.chalk_left + @refund >= 0 }
 
 fn is_under_thumb(mark: Cell, hand: Cell) -> Bool {
   mark.squared_distance_to(hand) <= thumb_reach * thumb_reach

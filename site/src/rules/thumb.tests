@@ -41,6 +41,16 @@ test "a stroke isn't cut where it only passes under the thumb on furniture" {
   expect after_rubbing(corners, 47, 10) == [stroke_through(corners[..4] + [(46, 14)])]
 }
 
+test "a rub gives back the line that's gone, less a crumb for each stroke that it adds" {
+  var drawing = Drawing(closet)
+  for stroke in [across(30, 60, 80), across(46, 90, 10), across(30, 38, 100)] {
+    drawing.draw(stroke.trail)
+  }
+
+  hands = [Cell(60, 80), Cell(45, 80), Cell(45, 84), Cell(47, 10), Cell(34, 100), Cell(45, 85)]
+  expect hands.map(hand => rub_at(drawing, hand)?.refund) == [some(50), 70, -10, 40, 110, none]
+}
+
 // A place near the wardrobe's corner, so that strokes often cross it, and themselves.
 data Spot { across: Int where 0 <= it < 16, down: Int where 0 <= it < 16 }
 

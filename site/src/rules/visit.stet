@@ -3,6 +3,8 @@ import extra/undo { History }
 import ./drawing { Drawing, Refusal }
 import ./floor { Floor }
 import ./furnishing { Change, Objection, fitting_of }
+import ./grid { Cell }
+import ./thumb { rub_at }
 import ./trail { Trail }
 
 const max_undo_steps = 200
@@ -99,6 +101,31 @@ pub fn Visit.erase(edit self, index: Int) {
 
   var next = @floor.drawing
   next.erase(index)
+  @change_to(next)
+}
+
+// Lifts the thumb at this place.
+pub fn Visit.rub(edit self, hand: Cell) {
+  spec was = old @floor.drawing
+  claim match rub_at(was, hand) {
+    none => identical(self, old self)
+    some(rub) if was.chalk_left + rub.refund < 0 =>
+      identical(self, Visit { ..old self, refusal: :stroke(:too_little_chalk) })
+    some(rub) => @is_one_change_after(old self)
+      and @floor.drawing.room == was.room
+      and @floor.drawing.chalk_left == was.chalk_left + rub.refund
+      and @floor.drawing.strokes
+        == was.strokes[..rub.index] + rub.leftovers + was.strokes[rub.index + 1..]
+  }
+
+  rub = rub_at(@floor.drawing, hand) else return
+  if not rub.is_affordable_in(@floor.drawing) {
+    @refusal = :stroke(:too_little_chalk)
+    return
+  }
+
+  var next = @floor.drawing
+  next.wear_down(rub.index, rub.leftovers)
   @change_to(next)
 }
 

@@ -78,3 +78,47 @@ test "no other room can be furnished" {
   visit.furnish(:put_down(piece(:crate, 100, 50, 8, 8)))
   expect visit.floor.drawing.room.plan == plan_of(:scullery) and not visit.history.can_undo()
 }
+
+fn ends_in(visit: Visit) -> List<(Int, Int, Int)> {
+  visit.floor.drawing.strokes.map(stroke => {
+    (stroke.marks[0].x, stroke.marks[0].y, stroke.marks[stroke.marks.size - 1].y)
+  })
+}
+
+fn with_three_walls() -> Visit {
+  var visit = Visit(Floor(:spare, Drawing(plan_of(:spare))))
+  for x in [30, 34, 38] { visit.draw(trail_through([Cell(x, 40), Cell(x, 80)])) }
+  visit
+}
+
+test "a rub is one step, and its leftovers take the stroke's place in the order" {
+  var visit = with_three_walls()
+  before = visit.floor.entry()
+  visit.rub(Cell(32, 60))
+  expect ends_in(visit) == [(30, 40, 80), (34, 40, 56), (34, 64, 80), (38, 40, 80)]
+
+  // They're older than the third wall, which wins a tie with them.
+  visit.rub(Cell(36, 80))
+  expect ends_in(visit) == [(30, 40, 80), (34, 40, 56), (34, 64, 80), (38, 40, 76)]
+  visit.rub(Cell(43, 60))
+  for _ in 0..2 { expect visit.undo() }
+  expect visit.floor.entry() == before
+}
+
+test "a split can take the last of the chalk, and no more" {
+  var visit = with_three_walls()
+  visit.furnish(:set_chalk(130))
+  visit.rub(Cell(26, 50))
+  expect visit.floor.drawing.chalk_left == 0 and visit.floor.drawing.strokes.size == 4
+  before = visit.floor.entry()
+  visit.rub(Cell(26, 70))
+  expect visit.refusal == :stroke(:too_little_chalk) and visit.floor.entry() == before
+  expect visit.undo() and visit.floor.drawing.strokes.size == 3
+}
+
+test "ragging out what the thumb has left gives back the room's chalk, and no more" {
+  var visit = with_three_walls()
+  for y in [50, 65, 80] { visit.rub(Cell(30, y)) }
+  for _ in 0..5 { visit.erase(0) }
+  expect visit.floor.drawing.strokes.is_empty() and visit.floor.drawing.chalk_left == 3200
+}
