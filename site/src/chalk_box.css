@@ -11,8 +11,10 @@
   background: linear-gradient(#fff, var(--chalk) 45%, #b4ae9f);
 }
 
-.buttons { display: grid; grid-template-columns: repeat(3, 1fr); gap: 0.4rem; }
-.buttons button { padding-inline: 0; }
+/* The four tools share one row, and the three other buttons the next. */
+.buttons { display: grid; grid-template-columns: repeat(12, 1fr); gap: 0.4rem; }
+.buttons button { grid-column: span 4; padding-inline: 0; }
+.buttons .tool { grid-column: span 3; }
 
 .tool {
   flex-direction: column;

@@ -44,6 +44,9 @@ view DrawingTools() {
   <ToolButton tool={:rag} data-tip="Rub out a stroke" data-tip-keys="E">
     <Icon name={icons.eraser}/>"Rag"
   </ToolButton>
+  <ToolButton tool={:thumb} data-tip="Rub out a bit of a stroke" data-tip-keys="T">
+    <Icon name={icons.fingerprint_pattern}/>"Thumb"
+  </ToolButton>
 }
 
 pub view ToolButton(tool: Tool, children: view(), ...button) {

@@ -26,6 +26,7 @@ pub live keyed: List<Command<Order>> = [
   Command { id: :pick_up(:chalk), label: "Draw freehand", keys: "c" },
   Command { id: :pick_up(:ruler), label: "Draw straight lines", keys: "r" },
   Command { id: :pick_up(:rag), label: "Rub out a stroke", keys: "e" },
+  Command { id: :pick_up(:thumb), label: "Rub out a bit of a stroke", keys: "t" },
   Command { id: :undo, label: "Undo", keys: "mod+z" },
   Command { id: :redo, label: "Redo", keys: "mod+shift+z" },
   Command { id: :go_on, label: "Blow out the candle, or skip to the end", keys: "b" },

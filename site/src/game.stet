@@ -3,6 +3,7 @@ import ./level { Level }
 import ./progress
 import ./rules/dare { Dare }
 import ./rules/furnishing { Change }
+import ./rules/grid { Cell }
 import ./rules/house { House }
 import ./rules/night { first_arrival }
 import ./rules/trail { Trail }
@@ -99,11 +100,17 @@ pub fn furnish(change: Change) {
 
 pub fn forget_refusal() { @visit.forget_refusal() }
 
-// Neither the rag nor a sweep may take a stroke that the player hasn't seen.
+// The rag, the thumb and a sweep mustn't take a stroke that the player hasn't seen.
 pub fn erase(index: Int) {
   if catch_up() { return }
   @visit.erase(index)
   save()
+}
+
+pub fn rub(place: Cell) {
+  if catch_up() { return }
+  @visit.rub(place)
+  if @visit.refusal is none { save() } else { sound.thud() }
 }
 
 pub fn sweep() {

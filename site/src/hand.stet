@@ -7,10 +7,11 @@ import ./rules/grid { Cell, columns, rows }
 import ./rules/imp { Imp }
 import ./rules/job { Job }
 import ./rules/stroke { Stroke }
+import ./rules/thumb { Rub, rub_at }
 import ./rules/trail { Trail, trail_through }
 import ./vigil
 
-pub type Tool = chalk | ruler | rag | furnish(Job)
+pub type Tool = chalk | ruler | rag | thumb | furnish(Job)
 
 pub const rag_reach = 4
 
@@ -76,6 +77,13 @@ live rag_index: Int? = if @tool == :rag and vigil.phase == :evening and @place i
 
 pub live stroke_under_rag: Stroke? = @rag_index.map(index => game.drawing.strokes[index])
 
+// What the thumb would do if it were lifted now, wherever it went down.
+pub live rub: Rub? = if @tool == :thumb and vigil.phase == :evening and @place is some(place) {
+  rub_at(game.drawing, place)
+} else {
+  none
+}
+
 // Another tab may open a different dare while a stroke is under way.
 task let_go_with_the_dare {
   restart on game.dare
@@ -122,6 +130,7 @@ pub fn lift() {
   match @tool {
     :chalk | :ruler => game.draw(@trail)
     :rag => if @rag_index is some(index) { game.erase(index) }
+    :thumb => if @rub is not none and @place is some(place) { game.rub(place) }
     :furnish(_) => if @change is some(change) { game.furnish(change) }
   }
 

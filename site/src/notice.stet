@@ -20,7 +20,12 @@ fn current_warning() -> Text? {
 
   if hand.objection is some(objection) { return "This will be refused: {reason_for(objection)}" }
 
-  has_moved_on = hand.is_down or hand.stroke_under_rag is not none or vigil.phase != :evening
+  if hand.rub is some(rub) and not rub.is_affordable_in(game.drawing) {
+    return "There's too little chalk to split this stroke, which would cost {inches(-rub.refund)} inches."
+  }
+
+  is_over_chalk = hand.stroke_under_rag is not none or hand.rub is not none
+  has_moved_on = hand.is_down or is_over_chalk or vigil.phase != :evening
   if has_moved_on { none } else { game.visit.refusal.map(explain) }
 }
 
@@ -31,6 +36,7 @@ fn remark() -> Text {
     return "Rub out this stroke to get back {inches(stroke.cost)} inches of chalk."
   }
 
+  if hand.rub is some(rub) { return offer_of(rub.refund) }
   if hand.job is some(job) { return advice_on(job) }
   if hand.preview.lasts_until_dawn() { return "That will hold them. Blow out the candle!" }
   if hand.preview.chalk_left < crumb { return "Your chalk is all but gone. The rag gives it back." }
@@ -40,6 +46,11 @@ fn remark() -> Text {
   }
 
   if hints.is_first_lesson { first_lesson } else { story_of(game.level) }
+}
+
+fn offer_of(refund: Int) -> Text {
+  if refund >= 0 { return "Rub out this bit to get back {inches(refund)} inches of chalk." }
+  "Rubbing out this bit splits the stroke, and costs {inches(-refund)} inches of chalk."
 }
 
 fn advice_on(job: Job) -> Text {

@@ -12,6 +12,7 @@ import ./paint/pen { Pen, clean_pen }
 import ./paint/routes { paint_lane }
 import ./rules/furnishing { Objection }
 import ./rules/stroke { Stroke }
+import ./rules/thumb { thumb_reach }
 import ./vigil
 
 // These stay red after a refusal, so that the player can find them with the rag.
@@ -39,6 +40,10 @@ pub fn paint_chalk(pen: Pen) {
   for stroke in hand.preview.strokes { paint_marks(pen, stroke.marks, chalk.white) }
   for stroke in @strokes_in_the_way { paint_marks(pen, stroke.marks, chalk.red) }
   if hand.stroke_under_rag is some(stroke) { paint_marks(pen, stroke.marks, chalk.gold) }
+  if hand.rub is some(rub) {
+    paint_marks(pen, rub.marks, if rub.is_affordable_in(game.drawing) { chalk.gold } else { chalk.red })
+  }
+
   if hand.sealed_imp is not none {
     paint_marks(pen, game.drawing.stroke_along(hand.trail).marks, chalk.red)
   }
@@ -64,6 +69,7 @@ fn paint_frame(pen: Pen, seconds: F64) {
 fn paint_hand(pen: Pen) {
   place = hand.place else return
   if hand.tool == :rag { return paint_cursor(pen, place, hand.rag_reach) }
+  if hand.tool == :thumb { return paint_cursor(pen, place, thumb_reach) }
   paint_cursor(pen, place, 1)
   if hand.is_down
       and hand.job is none

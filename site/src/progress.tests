@@ -157,9 +157,9 @@ test "no change to the floor loses a stroke that this tab hasn't heard of" {
 
   // The other tab's stroke comes first, so this tab's dot is no longer where it was in the list.
   tab.store(:local, "progress", `{"drawings":[["garret","40,40,888 20,30,"]]}`, is_heard: false)
-  button = each("Chalk", "Rag", "Sweep", "Undo", "Redo")
+  button = each("Chalk", "Rag", "Thumb", "Sweep", "Undo", "Redo")
   tab.click(button)
-  if button == "Chalk" or button == "Rag" { draw(tab, [(21, 30)]) }
+  if button is "Chalk" | "Rag" | "Thumb" { draw(tab, [(21, 30)]) }
   expected = if button == "Chalk" { "308.0 inches" } else { "311.0 inches" }
   expect chalk_left(tab) == expected
   tab.reload()

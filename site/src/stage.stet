@@ -28,6 +28,7 @@ pub view Stage() {
       game.plan,
       hand.trail,
       hand.stroke_under_rag,
+      hand.rub,
       picture.strokes_in_the_way,
       hints.shown,
       vigil.phase
