@@ -50,6 +50,7 @@ test "the lesson opens and closes, and its keys don't reach the game" {
   tab = open_game()
   tab.click("How to play")
   expect tab.has_text(css("dialog"), "and 3 inches more")
+  expect tab.has_text(css("dialog"), "The thumb rubs out just the bit of a stroke")
   tab.press("b")
   tab.click("Take up the chalk")
   expect tab.count(css("dialog")) == 0 and tab.is_visible("Blow out the candle")
@@ -78,6 +79,20 @@ test "all eight tabs can be reached on a phone either way up, with no scrolling 
   for level in Level.all {
     tab.click(level.title)
     expect text_of(tab, "[aria-selected=true]") == level.title
+    expect not tab.overflows_horizontally(css("html"))
+  }
+}
+
+test "all four tools fit in one row on a phone, either way up" {
+  set_time_limit(120s)
+  tab = open_game()
+  for (width, height) in [(320, 640), (390, 800), (844, 390)] {
+    tab.resize(width, height)
+    boxes = tab.bounding_boxes(css(".tool"))
+    expect tab.texts(css(".tool")) == ["Chalk", "Ruler", "Rag", "Thumb"]
+    expect boxes.all(box => box.y == boxes[0].y and min(box.width, box.height) >= 44.0)
+    expect boxes[0].x >= 0.0 and boxes[3].x + boxes[3].width <= F64(width)
+    expect not tab.overflows_horizontally(css(".tool", text: "Thumb"))
     expect not tab.overflows_horizontally(css("html"))
   }
 }

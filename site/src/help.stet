@@ -4,6 +4,7 @@ import widgets/dialog
 import widgets/shortcuts
 import ./commands
 import ./rules/stroke { crumb }
+import ./rules/thumb { thumb_reach }
 
 pub view Help() {
   var is_open = false
@@ -32,6 +33,9 @@ pub view Help() {
         </li>
         <li>
           "A stroke costs its length on bare floor, and {crumb / 10} inches more. The rag gives all of that back."
+        </li>
+        <li>
+          "The thumb rubs out just the bit of a stroke that's within {thumb_reach} inches, and gives back its length. If that splits the stroke, the new one costs its {crumb / 10} inches."
         </li>
         <li>
           "Your score is the minutes until the first imp gets to the bed. Once you can last the night, see how many you can have to spare."
