@@ -49,7 +49,10 @@ fn remark() -> Text {
 }
 
 fn offer_of(refund: Int) -> Text {
-  if refund >= 0 { return "Rub out this bit to get back {inches(refund)} inches of chalk." }
+  if refund >= 0 {
+    return "Rub out this bit to get back {inches(refund)} inches of chalk."
+  }
+
   "Rubbing out this bit splits the stroke, and costs {inches(-refund)} inches of chalk."
 }
 

@@ -41,7 +41,11 @@ pub fn paint_chalk(pen: Pen) {
   for stroke in @strokes_in_the_way { paint_marks(pen, stroke.marks, chalk.red) }
   if hand.stroke_under_rag is some(stroke) { paint_marks(pen, stroke.marks, chalk.gold) }
   if hand.rub is some(rub) {
-    paint_marks(pen, rub.marks, if rub.is_affordable_in(game.drawing) { chalk.gold } else { chalk.red })
+    paint_marks(
+      pen,
+      rub.marks,
+      if rub.is_affordable_in(game.drawing) { chalk.gold } else { chalk.red },
+    )
   }
 
   if hand.sealed_imp is not none {
@@ -69,7 +73,9 @@ fn paint_frame(pen: Pen, seconds: F64) {
 fn paint_hand(pen: Pen) {
   place = hand.place else return
   if hand.tool == :rag { return paint_cursor(pen, place, hand.rag_reach) }
-  if hand.tool == :thumb { return paint_cursor(pen, place, thumb_reach) }
+
+  // A ring that's right on the thumb's reach would hide the one gold mark of a nick.
+  if hand.tool == :thumb { return paint_cursor(pen, place, thumb_reach + 1) }
   paint_cursor(pen, place, 1)
   if hand.is_down
       and hand.job is none
