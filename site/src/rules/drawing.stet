@@ -200,6 +200,12 @@ pub fn Drawing.wear_down(edit self, index: Int, leftovers: [Stroke]) {
 
   claim @chalk_left == old @chalk_left + refund
   claim @room == old @room and @strokes == was[..index] + leftovers + was[index + 1..]
+  claim every mark in marks_in(@strokes) { marks_in(was).has(mark) }
+  claim every mark in marks_in(was) {
+    marks_in(@strokes).has(mark)
+      or (was[index].marks.has(mark) and not marks_in(leftovers).has(mark))
+  }
+
   claim never panics
 
   @chalk_left += @strokes[index].cost - leftovers.sum(leftover => leftover.cost)
@@ -228,13 +234,34 @@ pub fn Drawing.stroke_near(self, cell: Cell, reach: Int) -> Int? {
     none => every stroke in @strokes { not stroke.is_within(reach, cell) }
   }
 
+  claim if result is some(found) {
+    any mark in @strokes[found].marks {
+      is_nearest(@strokes, found, cell, mark.squared_distance_to(cell))
+    }
+  }
+
   var nearest: Int? = none, least = reach * reach
   for index, stroke in @strokes {
     invariant if nearest is none {
       every passed in @strokes[..index] { not passed.is_within(reach, cell) }
     }
 
+    invariant if nearest is some(found) {
+      found < index
+        and is_nearest(@strokes[..index], found, cell, least)
+        and any mark in @strokes[found].marks { mark.squared_distance_to(cell) == least }
+    }
+
     for done, mark in stroke.marks {
+      invariant if nearest is some(found) {
+        found <= index
+          and is_nearest(@strokes[..index], found, cell, least)
+          and (any best in @strokes[found].marks { best.squared_distance_to(cell) == least })
+          and every passed in stroke.marks[..done] {
+            passed.squared_distance_to(cell) >= least + (if found < index { 1 } else { 0 })
+          }
+      }
+
       invariant match nearest {
         some(found) => 0 <= found < @strokes.size
           and least <= reach * reach
@@ -252,6 +279,16 @@ pub fn Drawing.stroke_near(self, cell: Cell, reach: Int) -> Int? {
   }
 
   nearest
+}
+
+// No stroke has a mark that's nearer to the cell than this, and none after `found` has one as near.
+spec fn is_nearest(strokes: [Stroke], found: Int, cell: Cell, squared: Int) -> Bool {
+  every index, stroke in strokes {
+    every mark in stroke.marks {
+      other = mark.squared_distance_to(cell)
+      if index > found { other > squared } else { other >= squared }
+    }
+  }
 }
 
 // What would spoil the game: no part of an imp is ever on chalk, furniture or a wall.

@@ -2,7 +2,7 @@
 import ./drawing { Drawing, marks_in }
 import ./grid { Cell, step_length }
 import ./plan { Plan }
-import ./stroke { Stroke, crumb, marks_of }
+import ./stroke { Stroke, cost_of, crumb, marks_of }
 
 pub const thumb_reach = 4
 
@@ -11,7 +11,7 @@ pub data Rub { index: Int, marks: List<Cell>, leftovers: List<Stroke>, refund: I
 
 // What the thumb would do if it were lifted here. This is none if no mark is in its reach.
 pub fn rub_at(drawing: Drawing, hand: Cell) -> Rub? {
-  claim result?.index == drawing.stroke_near(hand, thumb_reach)
+  claim result?.index == drawing.stroke_near(hand, 4)
   claim if result is some(rub) {
     stroke = drawing.strokes[rub.index]
     gone = length_gone(drawing.room.plan, stroke.trail.cells, hand)
@@ -32,6 +32,8 @@ pub fn rub_at(drawing: Drawing, hand: Cell) -> Rub? {
 pub fn Rub.is_affordable_in(self, drawing: Drawing) -> Bool { drawing.chalk_left + @refund >= 0 }
 
 fn is_under_thumb(mark: Cell, hand: Cell) -> Bool {
+  claim result == (mark.squared_distance_to(hand) <= 4 * 4)
+
   mark.squared_distance_to(hand) <= thumb_reach * thumb_reach
 }
 
@@ -61,6 +63,38 @@ fn leftovers_of(plan: Plan, stroke: Stroke, hand: Cell) -> List<Stroke> {
   // The stretch of the trail that stays since the last cut, which is empty until it has a mark.
   var from = 0, to = 0
   for at, cell in trail.cells {
+    spec passed = trail.cells[..at]
+    spec stretch = trail.cells[from..to]
+    spec gone = length_gone(plan, passed, hand)
+
+    invariant 0 <= from <= to <= at
+    invariant every leftover in leftovers {
+      leftover.is_made_in(plan) and not leftover.marks.is_empty()
+    }
+
+    invariant marks_in(leftovers) + marks_of(plan, stretch)
+      == marks_of(plan, passed).filter(mark => not is_under_thumb(mark, hand))
+
+    invariant if not is_cut { from == 0 and leftovers.is_empty() and gone == 0 }
+    invariant match marks_of(plan, passed).last() {
+      some(mark) => if is_under_thumb(mark, hand) { is_cut and from == to } else { from < to }
+      none => not is_cut and to == 0
+    }
+
+    // Whatever has been passed since the stretch's last mark was furniture.
+    invariant if from < to {
+      not marks_of(plan, stretch).is_empty()
+        and marks_of(plan, trail.cells[from..at]) == marks_of(plan, stretch)
+        and cost_of(plan, trail.cells[from..at]) == cost_of(plan, stretch)
+    }
+
+    // All of the line so far is in a leftover, in the stretch, or gone.
+    invariant if at > 0 {
+      in_stretch = if from < to { cost_of(plan, stretch) - crumb } else { 0 }
+      in_leftovers = leftovers.sum(leftover => leftover.cost) - crumb * leftovers.size
+      cost_of(plan, passed) - crumb == in_leftovers + in_stretch + gone
+    }
+
     if not plan.is_bare(cell) { continue }
     if is_under_thumb(cell, hand) {
       if from < to { leftovers.push(Stroke(plan, trail.between(from, to))) }

@@ -1,6 +1,6 @@
 // A stay in one room, and all that the player can do to its floor.
 import extra/undo { History }
-import ./drawing { Drawing, Refusal }
+import ./drawing { Drawing, Refusal, marks_in }
 import ./floor { Floor }
 import ./furnishing { Change, Objection, fitting_of }
 import ./grid { Cell }
@@ -116,6 +116,12 @@ pub fn Visit.rub(edit self, hand: Cell) {
       and @floor.drawing.chalk_left == was.chalk_left + rub.refund
       and @floor.drawing.strokes
         == was.strokes[..rub.index] + rub.leftovers + was.strokes[rub.index + 1..]
+  }
+
+  // Whatever comes of it, no mark is added, and none goes that's more than 4 inches away.
+  claim every mark in marks_in(@floor.drawing.strokes) { marks_in(was.strokes).has(mark) }
+  claim every mark in marks_in(was.strokes) {
+    marks_in(@floor.drawing.strokes).has(mark) or mark.squared_distance_to(hand) <= 4 * 4
   }
 
   rub = rub_at(@floor.drawing, hand) else return
