@@ -88,6 +88,14 @@ These hold for every room and every drawing. The page keeps its state in types t
 - A refused stroke changes neither the floor nor what can be undone, and the reason for it is true: it marks no floor, the chalk runs out before it marks any, or the imp that's named would really have no way in, while every wider imp would still have one. A mousehole is blamed just when the chalk would be under an imp of that name in its hole. Any other stroke is allowed.
 - Erasing gives back just the stroke's cost, leaves the other strokes alone, and never fails or panics. Sweeping gives it all back. The chalk in hand and on the floor always adds up to the room's allowance.
 
+**The thumb**
+
+- It adds no mark, and takes none that's more than 4 inches from the hand or on another stroke.
+- It chooses the stroke with the nearest mark, the newest in a tie, and takes all of that stroke's marks that are in reach. With none in reach, nothing changes.
+- The leftovers have the rest of that stroke's marks, in order, and take its place. Each has a mark, and costs what its path would cost to draw. Where their paths begin and end, and so how many there are, is only tested.
+- It gives back the length that's gone, less 3 inches for each leftover after the first, or plus 3 if there's none. So the chalk still adds up to the room's allowance.
+- A rub is one step of Undo. It's refused just when it would cost more chalk than is in hand, and then changes neither the floor nor what can be undone.
+
 **Rooms and undo**
 
 - In each of the six rooms, the drawing is always on that room's plan, even after an undo or a redo. Leaving or entering a room touches no other room's Undo or Redo.
@@ -133,14 +141,15 @@ The proofs are about calls that return, so they don't say that a search ends, or
 ## What's checked as it runs
 
 - That a room's own furniture seals no imp out. A test opens all six rooms, and a saved layout or dare is searched as it's read.
-- That the stroke to be erased is one of the drawing's. It's proved that the search under the rag finds a stroke within its reach if there is one, and no other, but not that the hand passes that on.
+- That the stroke to be erased is one of the drawing's. It's proved that the search under the rag finds the nearest stroke within its reach if there is one, and no other, but not that the hand passes that on.
 
 ## What's only tested
 
 - The definitions that the claims share with the code: the shapes of the furniture, which cells are neighbors or bare floor, what counts as a shake, whether a drawing is still the one that's saved, whether two layouts or dares are the same, the imps' paces, a stroke's extra 3 inches, and how a time is written. Routes are also compared with a plain search that has its own discs and steps.
 - That each of the six rooms can be won with its chalk, by drawing its hints.
 - That a ring or a wall is drawn once it has the gap that its refusal asked for. The gap still has to be where the imps can get to it.
-- Turning a pointer's or a key's moves into cells, that a line is straight and a shaky one is smoothed, and that the rag prefers the nearest stroke.
+- Turning a pointer's or a key's moves into cells, that a line is straight and a shaky one is smoothed, and that the thumb acts where it's lifted.
+- The paths of the thumb's leftovers, which are compared with a plain model.
 - Which furnishing a gesture stands for, what a held piece shows, and whether a dare is beaten.
 - That the page fits a phone either way up, and that the smallest pictures stay on their pieces. Larger ones were only looked at.
 - What the page shows: its figures, the rest of its words, how fast the night passes, an imp's place between two steps, and sample pixels of the furniture, chalk, routes and imps.
