@@ -72,7 +72,11 @@ It starts with the Garret's bed, Grub and 320 inches, and has no hints. While th
 
 ## What's proved
 
-These hold for every room and every drawing. The page keeps its state in types that have claims (site/src/rules), so no handler can make a value that breaks one. That a button or a gesture calls the right method is only tested.
+These are proved of the game's rules (site/src/rules), for every room and every drawing. Three limits apply to all of them:
+
+- That a button or a gesture uses the right rule, and that the page shows its answer, is only tested.
+- The proofs are about one tab. What happens when another tab changes the room is only tested, except where it's mentioned.
+- "The hand" is a cell in the room. A pointer that's dragged outside counts as being at the room's edge.
 
 **Routes**
 
@@ -81,25 +85,26 @@ These hold for every room and every drawing. The page keeps its state in types t
 
 **Chalk**
 
-- A stroke's trail never jumps. Carried on to a cell, it keeps its start and all that's behind its tip. It ends at that cell, or doesn't change if the move was only a shake. While the hand is down, the trail stays less than 3 cells from each cell that it was carried to.
-- Lifting gives a line from the trail's start to the hand. If the hand is on the trail less than 3 inches from its tip, measured along it, that only shortens the trail, and by less than 3 inches. Otherwise the whole trail is kept.
+- A line never skips a cell. As it's drawn freehand, its tip follows the hand, unless the hand only shook, and nothing behind the tip changes. Until it's lifted, it passes less than 3 inches from every place that the hand has been.
+- When the hand is lifted, the line runs from where it began to the hand. A hand that has come back less than 3 inches along its own line takes off just that overshoot. Otherwise the whole line is kept.
 - No press begins a stroke while another is under way.
 - A stroke is cut short at the last cell that the chalk can pay for. If it's allowed, just that stroke is added, and just its cost is taken.
-- A refused stroke changes neither the floor nor what can be undone, and the reason for it is true: it marks no floor, the chalk runs out before it marks any, or the imp that's named would really have no way in, while every wider imp would still have one. A mousehole is blamed just when the chalk would be under an imp of that name in its hole. Any other stroke is allowed.
+- A stroke is refused only if it marks no floor, the chalk runs out before it marks any, or it would seal an imp out. It then changes neither the floor nor what can be undone.
+- A refusal's reason is true, and the imp that it names is the widest that would be sealed out. It blames a mousehole just when the chalk would lie under an imp of that name in its hole.
 - Erasing gives back just the stroke's cost, leaves the other strokes alone, and never fails or panics. Sweeping gives it all back. The chalk in hand and on the floor always adds up to the room's allowance.
 
 **The thumb**
 
 - It adds no mark, and takes none that's more than 4 inches from the hand or on another stroke.
 - It chooses the stroke with the nearest mark, the newest in a tie, and takes all of that stroke's marks that are in reach. With none in reach, nothing changes.
-- The leftovers have the rest of that stroke's marks, in order, and take its place. Each has a mark, and costs what its path would cost to draw. Where their paths begin and end, and so how many there are, is only tested.
-- It gives back the length that's gone, less 3 inches for each leftover after the first, or plus 3 if there's none. So the chalk still adds up to the room's allowance.
+- The leftovers have the rest of that stroke's marks, in order, and take its place. Each has a mark, and costs what its path would cost to draw. Where their paths begin and end is only tested.
+- It gives back the length that's gone, less 3 inches for each leftover after the first, or plus 3 if there's none. So the chalk still adds up to the room's allowance. That it makes no more leftovers than it has to, at 3 inches each, is only tested.
 - A rub is one step of Undo. It's refused just when it would cost more chalk than is in hand, and then changes neither the floor nor what can be undone.
 
 **Rooms and undo**
 
 - In each of the six rooms, the drawing is always on that room's plan, even after an undo or a redo. Leaving or entering a room touches no other room's Undo or Redo.
-- Coming back to a room gives just the drawing, Undo and Redo that were left there, so long as its drawing, layout and dare are still those that are saved. Any other visit begins with the room's saved drawing, and nothing to undo or redo. Neither begins with a refusal.
+- Coming back to a room gives the drawing, Undo and Redo that were left there. If another tab or a new dare has changed what's saved for that room, it gives the saved drawing instead, with nothing to undo or redo. Either way, no old refusal comes back.
 - Undo, straight after a change, brings back just the floor from before it. Redo reverses an undo, and Undo a redo. A change leaves nothing to redo.
 
 **Furnishing**
@@ -108,35 +113,39 @@ These hold for every room and every drawing. The page keeps its state in types t
 - The Spare Room's and the Guest Room's layouts always keep the limits. Everything in them is on the floor, and no two things share a cell.
 - Furnishing never changes a stroke's marks, or what erasing it returns.
 - A change that's allowed is one step of Undo, unless it changes nothing. One that's refused, or tried in another room, changes neither the floor nor what can be undone.
-- Given the layout that a change would make, reasons 3 to 5 are only given when they're true and no earlier one is, with just the strokes that are in the way, or the widest imp. Working out that layout, and refusing no more than reasons 1 and 2 ask, are only tested.
-- No cell of the outline is nearer to a press than the one that's found for a mousehole.
+- A change is refused for disturbing a stroke, for too little chalk or for sealing an imp out only when that's true, and no earlier reason applies. The refusal names just the strokes that are in the way, or the widest imp.
+- The cell that's found for a mousehole is as near to the press as any on the outline.
+
+It's only tested that a change does what was asked, and that one which fits the floor and the limits isn't refused for breaking them.
 
 **Dares**
 
 - A dare's text reads back with exactly the layout, strokes and first arrival that were sent.
-- Any dare that's read can be won with its chalk: each of its sender's strokes is allowed in turn, and together they last until dawn.
-- Keeping a dare in the `Ledger` touches no other room's layout, drawing or best. The same dare changes nothing, and another leaves a clean floor and no best.
+- Any dare that opens can be won with its chalk, by repeating its sender's strokes exactly. It isn't proved that tracing the hints by hand will do. They don't show where a stroke crossed furniture or a wall, and each extra stroke costs 3 inches.
+- Opening a dare touches no other room's layout, drawing or best. The same dare again keeps the Guest Room's drawing and best, and a different one wipes both.
 
-These stop at the address bar and the clipboard, which are only tested.
+Copying the link, and taking it from the address bar, are only tested.
 
 **Saving**
 
-- A drawing's text reads back with the same strokes, the same chalk left and the same time for each imp, though every stroke is drawn again under the rules.
-- Keeping a room's drawing or its night in the `Ledger` touches no other room, and the ledger gives that room the same layout and strokes back, unless its dare has since been replaced.
-- A night sets a room's best to the greater of its first arrival and the old best in that layout, and only a dawn earns a sun. The Spare Room's best shows in no other layout, and a night of a dare that has been replaced sets none. No method of the ledger lowers or forgets a best in the six rooms.
-- Apart from the sound switch, the page saves only through the four functions in progress.stet, and only the function that ends a night calls the one for a best. The compiler checks both. That each of the four just calls the ledger's method is only tested.
+- A drawing that's written as text reads back with the same strokes, the same chalk left and the same time for each imp.
+- Saving a drawing or a best touches no other room. A saved drawing comes back with the same layout and strokes.
+- Once a dare has been replaced, a night of it sets no best. That its strokes stay out of the new dare is only tested.
+- After a night, the room's best is the first imp's time or the old best in that layout, whichever is greater. Only a dawn earns a sun.
+- Playing never lowers or forgets a best in the six rooms. The Spare Room's best shows only in the layout that earned it, and a night in another layout replaces it.
+- The page saves only the latest room, a drawing with its layout, a best, a dare and the sound switch, and a best only when a night ends. That the four short functions in progress.stet then use the rules above is only tested.
 - A tab reads what's saved again before it saves a drawing. That it then keeps another tab's strokes is only tested.
 
-These stop at the JSON and the browser's storage, which are only tested.
+These are about the page's record of progress, the `Ledger`. That the record itself survives a reload, in the browser's storage, is only tested.
 
 **The night**
 
 - The score is the quickest imp's time, or the whole night if that's less.
 - The night's minute starts at 0, never passes the score, and stops on it.
-- Each imp has taken just the whole steps that its pace allows. None is on the bed before the night is over.
+- At each moment, an imp has taken just the whole steps that its pace allows. None is on the bed before the night is over.
 - The verdict opens with an imp's name just when the score is short of dawn. No imp is ahead of that one, it's on the bed when the night ends, and the time that's given is the score.
 
-The proofs are about calls that return, so they don't say that a search ends, or how soon. Those about a press and about beginning a visit also rely on Stet's experimental model of a page.
+The proofs are about calls that return, so they don't say that a search ends, or how soon. Those about a press, about entering a room and about when the page saves also rely on Stet's experimental model of a page.
 
 ## What's checked as it runs
 
