@@ -11,6 +11,8 @@ Drag on the floor to draw, and the imps' routes and your score follow as you go.
 
 It's written in Stet, whose pages are experimental. It has only been tried in Chromium.
 
+The smallest windows that it fits are 568 by 280 pixels on its side, and 320 by 568 upright. In any window that's wider than it's tall, the whole room stays in view, and the panel scrolls beside it. If that window is 640 pixels wide or less, the title gives up its place to the tabs.
+
 ## A question for the owner
 
 **Should splitting a stroke with the thumb cost 3 inches?** The thumb was asked to give back the length of line that's gone, and to leave ordinary strokes. But each ordinary stroke holds 3 inches more than its length, which the rag returns. So a rub in the middle of a line can't do both without making 3 inches of chalk from nothing. For now the new stroke's 3 inches come out of what's given back. If they were waived, a leftover would have to be a cheaper kind of stroke, and a friend who traced a dare's hints could run out of chalk.
@@ -160,7 +162,8 @@ The proofs are about calls that return, so they don't say that a search ends, or
 - Turning a pointer's or a key's moves into cells, that a line is straight and a shaky one is smoothed, and that the thumb acts where it's lifted.
 - The paths of the thumb's leftovers, which are compared with a plain model.
 - Which furnishing a gesture stands for, what a held piece shows, and whether a dare is beaten.
-- That the page fits a phone either way up, and that the smallest pictures stay on their pieces. Larger ones were only looked at.
+- That the page fits a phone either way up, and that a finger can reach its buttons without drawing. That's tried in about 50 sizes of window.
+- That the smallest pictures stay on their pieces. Larger ones were only looked at.
 - What the page shows: its figures, the rest of its words, how fast the night passes, an imp's place between two steps, and sample pixels of the furniture, chalk, routes and imps.
 - Long runs of changes, undos and redos, which are compared with a plain list of versions, and that they stay in the room. So is that the page puts each room's Undo away as it leaves, and asks for it on coming back.
 - That every change is saved, that the line that's held ends under the hand, and that the night that's playing belongs to the drawing on the floor and has ended before its verdict shows. These are checked after every event in every page test.

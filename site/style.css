@@ -38,7 +38,11 @@ body {
 .game {
   /* The room is as large as it can be while the whole game fits in the window. */
   --stage-width: max(26rem, (100dvh - 8.25rem) * 4 / 3);
-  --panel-width: 19.5rem;
+  --panel-width: min(19.5rem, 49vw);
+  --header-height: 4rem;
+
+  /* A panel that scrolls cuts off what's outside it, so it keeps this much space for glows and rings. */
+  --glow: 0.5rem;
 
   max-width: calc(var(--stage-width) + var(--panel-width) + 4rem);
   margin: 0 auto;
@@ -51,7 +55,7 @@ body {
   flex-wrap: wrap;
   align-items: center;
   gap: 0 1rem;
-  min-height: 4rem;
+  min-height: var(--header-height);
 }
 
 h1 {
@@ -134,7 +138,7 @@ dialog.help h2 { color: var(--candle); font-size: 1.5rem; font-weight: 400; outl
 dialog.help li + li { margin-top: 0.4rem; }
 
 /* On an upright phone, everything goes in one column, with the tools next to the room. */
-@media (max-width: 40rem), (max-width: 60rem) and (orientation: portrait) {
+@media (orientation: portrait) and (max-width: 60rem) {
   .game { padding: 0.5rem 0.4rem 1.5rem; }
   .game > header { margin-bottom: 0.75rem; padding-inline: 0.4rem; }
   h1 { font-size: 1.45rem; }
@@ -146,21 +150,49 @@ dialog.help li + li { margin-top: 0.4rem; }
   .panel:not(:has(.verdict)) > button { order: 2; }
 }
 
-/* In a small window that's wider than it's tall, the header shrinks to keep eight tabs in its row. */
-@media (orientation: landscape) and (width > 40rem) and ((max-width: 66rem) or (max-height: 40rem)) {
+/* In any window that's wider than it's tall, the room stays in view, and only the panel scrolls. */
+@media (orientation: landscape) {
+  .panel {
+    max-height: calc(100dvh - var(--header-height) + var(--glow));
+    margin: calc(-1 * var(--glow)) calc(-1 * var(--glow)) 0;
+    padding: var(--glow) var(--glow) 0.5rem;
+    overflow-y: auto;
+  }
+
+  .panel > * { flex: none; }
+}
+
+/* In a small one, the header shrinks to keep eight tabs in its row. */
+@media (orientation: landscape) and ((max-width: 66rem) or (max-height: 40rem)) {
   .game > header { flex-wrap: nowrap; gap: 0.75rem; }
   h1 { font-size: 1.1rem; white-space: nowrap; }
   [role="tablist"] { gap: 0.75rem; min-width: 0; overflow-x: auto; }
   [role="tab"] { height: 2.5rem; font-size: 0.85rem; }
 }
 
-/* On a phone that's on its side, the room and its line fill the height, and only the panel scrolls. */
-@media (width > 40rem) and (max-height: 30rem) {
-  .game { max-width: 56rem; padding: 0 0.75rem; }
-  .game > header { min-height: 2.75rem; }
+/* On a phone that's on its side, the room and its line fill the height. */
+@media (orientation: landscape) and ((max-width: 40rem) or (max-height: 30rem)) {
+  .game { --header-height: 2.75rem; --notice-height: 3rem; --glow: 0rem; max-width: 56rem; padding: 0 0.75rem; }
+  [role="tab"] { height: var(--header-height); min-height: 0; }
   .room { gap: 0 0.75rem; }
-  .room > .stage { justify-self: center; width: min(100%, (100dvh - 5.75rem) * 4 / 3); }
-  .notice { min-height: 3rem; padding-top: 0.3rem; font-size: 0.9rem; line-height: 1.2; }
-  .panel { max-height: calc(100dvh - 2.75rem); padding-bottom: 0.5rem; overflow-y: auto; }
-  .panel > * { flex: none; }
+  .room > .stage {
+    justify-self: center;
+    width: min(100%, (100dvh - var(--header-height) - var(--notice-height)) * 4 / 3);
+  }
+
+  .notice { min-height: var(--notice-height); padding-top: 0.3rem; font-size: 0.9rem; line-height: 1.2; }
+}
+
+/* Under a narrow room, the longest line takes three rows. */
+@media (orientation: landscape) and (max-width: 48rem) {
+  .game { --notice-height: 3.75rem; }
+}
+
+/* On the smallest, the title gives up its place to the tabs, and only a screen reader has it. */
+@media (orientation: landscape) and (max-width: 40rem) {
+  h1 { position: absolute; clip-path: inset(50%); }
+  [role="tablist"] { flex: 1; justify-content: space-between; gap: 0.25rem; }
+  [role="tab"] { font-size: 0.8rem; }
+  .notice { font-size: 0.85rem; }
+  .panel section { padding-inline: 0.6rem; }
 }

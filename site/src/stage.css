@@ -16,4 +16,7 @@ canvas {
   width: 100%;
   height: 100%;
   border-radius: inherit;
+
+  /* The clock stands out above the room, and has to be scrolled into view with it. */
+  scroll-margin-top: 0.75rem;
 }
