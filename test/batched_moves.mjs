@@ -60,8 +60,71 @@ async function goesRoundCorners(game, pointer) {
   }
 }
 
+// Whole numbers from 0 up to a limit, which are the same on every run.
+function randomNumbers(seed) {
+  return (limit) => {
+    seed = (seed * 48271) % 2147483647;
+    return seed % limit;
+  };
+}
+
+// A hand that curls, shakes, rests and darts, to the right of the bed, and may leave the room.
+function wander(below) {
+  const cells = [[135, 60]];
+  while (cells.length < 40) {
+    const step = [below(5) - 2, below(5) - 2];
+    for (let left = 1 + below(7); left > 0; left--) {
+      const [across, down] = cells.at(-1);
+      cells.push([Math.min(Math.max(across + step[0], 100), 163), Math.min(Math.max(down + step[1], 36), 84)]);
+    }
+  }
+
+  return cells;
+}
+
+// The cells of the Garret's only stroke. Each digit is a step, laid out as on a telephone.
+async function savedLine(game) {
+  const { drawings } = JSON.parse(await game.run(() => localStorage.progress));
+  const [across, down, steps] = new Map(drawings).get("garret").split(",");
+  const cells = [[Number(across), Number(down)]];
+  for (const digit of steps) {
+    cells.push([cells.at(-1)[0] + ((digit - 1) % 3) - 1, cells.at(-1)[1] + Math.floor((digit - 1) / 3) - 1]);
+  }
+
+  return cells;
+}
+
+async function followsAnyHand(game, pointer, seed) {
+  const below = randomNumbers(seed);
+  const hand = wander(below);
+  const lines = [];
+  for (const batchSize of [() => 1, () => 1 + below(20)]) {
+    await game.open();
+    await drag(game, pointer, hand, batchSize);
+    lines.push(await savedLine(game));
+  }
+
+  const [unhurried, batched] = lines;
+  assert.deepEqual(batched, unhurried, `batches changed the ${pointer}'s line, with seed ${seed}`);
+  for (const [across, down] of hand) {
+    const isNear = ([x, y]) => Math.hypot(x - Math.min(across, 159), y - down) < 3;
+    assert(batched.some(isNear), `the ${pointer}'s line missed (${across},${down}), with seed ${seed}`);
+  }
+}
+
+// The rag takes the last stroke that it passed over, even in the middle of a batch.
+async function rubsOutInPassing(game, pointer) {
+  await game.open();
+  await drag(game, pointer, cellsThrough([40, 40], [40, 42]), () => 1);
+  await game.click("Rag");
+  await drag(game, pointer, cellsThrough([30, 30], [30, 40], [50, 40], [50, 30]), () => 40);
+  assert.equal(await game.text("#chalk-left"), "320.0 inches");
+}
+
 await withGame(async (game) => {
   for (const pointer of ["mouse", "finger"]) {
+    for (const seed of [2027, 10801, 90210, 777777]) await followsAnyHand(game, pointer, seed);
     await goesRoundCorners(game, pointer);
+    await rubsOutInPassing(game, pointer);
   }
 });

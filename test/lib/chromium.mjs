@@ -7,6 +7,7 @@ import { tmpdir } from "node:os";
 import { extname, join } from "node:path";
 import { setTimeout as sleep } from "node:timers/promises";
 
+const patience = 60_000;
 const contentTypes = { ".html": "text/html", ".js": "text/javascript", ".css": "text/css" };
 
 // Runs `play` on a page of the game, and then stops everything that it started.
@@ -30,11 +31,9 @@ export async function withGame(play) {
   const send = connect(chromium);
 
   try {
-    const { targetId } = await send("Target.createTarget", { url: "about:blank" });
-    const { sessionId } = await send("Target.attachToTarget", { targetId, flatten: true });
-    await play(new Game(send, sessionId, `http://127.0.0.1:${server.address().port}`));
+    await play(new Game(send, `http://127.0.0.1:${server.address().port}`));
   } finally {
-    send("Browser.close");
+    chromium.kill();
     await closed;
     server.close();
     await rm(profile, { recursive: true, force: true, maxRetries: 10 });
@@ -72,20 +71,26 @@ function connect(chromium) {
     new Promise((resolve, reject) => {
       waiting.set(++lastId, { resolve, reject });
       chromium.stdio[3].write(JSON.stringify({ id: lastId, method, params, sessionId }) + "\0");
+      setTimeout(() => reject(new Error(`no answer to ${method} ${JSON.stringify(params)}`)), patience).unref();
     });
 }
 
 class Game {
-  constructor(send, sessionId, origin) {
+  constructor(send, origin) {
     this.sendToBrowser = send;
-    this.send = (method, params) => send(method, params, sessionId);
     this.origin = origin;
   }
 
-  // Loads the page afresh, with nothing saved.
+  send(method, params) {
+    return this.sendToBrowser(method, params, this.tab.sessionId);
+  }
+
+  // Opens the page in a new private window, so nothing is saved.
   async open({ width = 1280, height = 800, address = "/" } = {}) {
-    await this.send("Page.navigate", { url: "about:blank" });
-    await this.send("Storage.clearDataForOrigin", { origin: this.origin, storageTypes: "all" });
+    if (this.profile) await this.sendToBrowser("Target.disposeBrowserContext", this.profile);
+    this.profile = await this.sendToBrowser("Target.createBrowserContext");
+    const { targetId } = await this.sendToBrowser("Target.createTarget", { url: "about:blank", ...this.profile });
+    this.tab = await this.sendToBrowser("Target.attachToTarget", { targetId, flatten: true });
     await this.resize(width, height);
     await this.send("Page.navigate", { url: this.origin + address });
     await this.until("the room shows", () => this.run(() => !!document.querySelector(".stage")));
@@ -108,9 +113,9 @@ class Game {
   }
 
   async until(what, condition) {
-    const deadline = Date.now() + 60_000;
+    const deadline = Date.now() + patience;
     while (!(await condition())) {
-      if (Date.now() > deadline) throw new Error(`waited a minute until ${what}`);
+      if (Date.now() > deadline) throw new Error(`gave up waiting until ${what}`);
       await sleep(50);
     }
   }
@@ -124,6 +129,13 @@ class Game {
 
   text(selector) {
     return this.run((selector) => document.querySelector(selector)?.textContent, selector);
+  }
+
+  async click(label) {
+    await this.run((label) => {
+      [...document.querySelectorAll("button")].find((button) => button.textContent.trim() === label).click();
+    }, label);
+    await this.settle();
   }
 
   // Where the middle of each cell is in the window.
