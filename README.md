@@ -6,7 +6,7 @@ Drag on the floor to draw, and the imps' routes and your score follow as you go.
 
     stet run --watch                  # serves it at http://127.0.0.1:8080
     stet prove --thorough             # proves the claims
-    stet test --thorough --scripts    # runs the tests, which need Chromium
+    stet test --thorough --scripts    # runs the tests, which need Chromium and node
     stet release                      # writes the site to site/dist
 
 It's written in Stet, whose pages are experimental. It has only been tried in Chromium.
@@ -28,6 +28,7 @@ SPEC.md leaves the rest open, and this is what was decided.
 - The grid is 160 cells by 120, and the page calls a cell an inch. An imp steps to any of eight neighbors, and a diagonal step counts as 1.4. It has arrived when its middle is on the bed.
 - An imp is a disc 3, 5 or 9 cells wide. Fatter ones walk faster, or only the thinnest would matter. Imps don't get in each other's way.
 - A stroke costs its length on bare floor and 3 inches more, so that a row of dots saves little against the thinnest imp. It stops where the chalk runs out, and leaves no mark on furniture or the bed. The rag takes a whole stroke at a time.
+- A freehand line follows every move that the browser reports, however it batches them, so it's the same on a slow device. That takes a browser that lists the moves in a batch, which Chromium does for a page on https or localhost. Elsewhere the line goes straight to the end of each batch.
 - A stroke ends where the hand is lifted, unless the chalk ran out. If the hand has come back less than 3 inches along its own line, the overshoot is neither drawn nor paid for. If it's lifted off that line, even by a cell, the stroke goes on from its tip to the hand. The chalk, figures and warning that show while it's held are what lifting would give.
 - In mid-stroke, a hand that goes back by less than 3 inches is taken to be shaking, which costs nothing. Going back further draws, and is paid for, even over the same line.
 - A press on the floor while the keyboard holds a tool down lifts that tool where it had got to, and does nothing more, however it then moves. Escape, a shortcut, a button, lost focus and an interrupted touch give a stroke up.
@@ -87,7 +88,8 @@ These are proved of the game's rules (site/src/rules), for every room and every 
 
 **Chalk**
 
-- A line never skips a cell. As it's drawn freehand, its tip follows the hand, unless the hand only shook, and nothing behind the tip changes. Until it's lifted, it passes less than 3 inches from every place that the hand has been.
+- A line never skips a cell. As it's drawn freehand, its tip follows the hand, unless the hand only shook, and nothing behind the tip changes.
+- Until it's lifted, a freehand line passes less than 3 inches from every cell that it's been given. That the page gives it every place that the hand has been, in order and however the browser batches the moves, is only tested. Between two places that the browser reports, the hand is taken to have gone straight.
 - When the hand is lifted, the line runs from where it began to the hand. A hand that has come back less than 3 inches along its own line takes off just that overshoot. Otherwise the whole line is kept.
 - No press begins a stroke while another is under way.
 - A stroke is cut short at the last cell that the chalk can pay for. If it's allowed, just that stroke is added, and just its cost is taken.
@@ -160,6 +162,7 @@ The proofs are about calls that return, so they don't say that a search ends, or
 - That each of the six rooms can be won with its chalk, by drawing its hints.
 - That a ring or a wall is drawn once it has the gap that its refusal asked for. The gap still has to be where the imps can get to it.
 - Turning a pointer's or a key's moves into cells, that a line is straight and a shaky one is smoothed, and that the thumb acts where it's lifted.
+- That the same moves give the same line in any batches, by mouse or finger, and that it passes less than 3 inches from each of them. A script has Chromium batch them, by keeping the page busy.
 - The paths of the thumb's leftovers, which are compared with a plain model.
 - Which furnishing a gesture stands for, what a held piece shows, and whether a dare is beaten.
 - That the page fits a phone either way up, and that a finger can reach its buttons without drawing. That's tried in about 50 sizes of window.
@@ -174,6 +177,6 @@ Nothing checks what the sounds are like.
 
 ## The code
 
-site/src/rules has the rules, with no vars or views. site/src/paint has the pictures. Beside them, game.stet keeps the drawing in a `Visit` and the rooms that were left in a `House`, hand.stet the gesture in a `Trail`, vigil.stet the night in a `Playback`, and progress.stet what's saved in a `Ledger`. workbench.stet has the tools for furnishing, and dares.stet copies and opens links. The other files are the views and the rooms.
+site/src/rules has the rules, with no vars or views. site/src/paint has the pictures. Beside them, game.stet keeps the drawing in a `Visit` and the rooms that were left in a `House`, hand.stet the gesture in a `Trail`, vigil.stet the night in a `Playback`, and progress.stet what's saved in a `Ledger`. workbench.stet has the tools for furnishing, and dares.stet copies and opens links. The other files are the views and the rooms. The scripts in test/ drive Chromium for what a page test can't make it do.
 
 The page uses Stet's look, icons, tabs, dialog, tooltips, shortcuts and extra/undo. It leaves out toasts, since a warning has to come and go with the stroke that's being held, and not with a timer. The kinds of furniture and the breeds are plain words, so they're in the browser's own lists.

@@ -47,7 +47,8 @@ pub view Stage() {
   }
 
   fn move(event: PointerEvent) {
-    if @pointer == event.id or not hand.is_down { hand.move_to(cell_under(event)) }
+    if @pointer != event.id and hand.is_down { return }
+    for cell in cells_passed(event) { hand.move_to(cell) }
   }
 
   fn release(event: PointerEvent, is_canceled: Bool = false) {
@@ -95,6 +96,24 @@ fn steer(event: KeyEvent) {
   }
 
   event.prevent_default()
+}
+
+// A busy browser reports several moves in one event, whose own place is only the last of them.
+fn cells_passed(event: PointerEvent) -> List<Cell> {
+  moves = moves_in(event)
+  if moves.is_empty() { return [cell_under(event)] }
+  (left, top) = (event.client_x - event.x, event.client_y - event.y)
+  moves.map(move => cell_under(PointerEvent {
+    ..event,
+    x: move.client_x - left,
+    y: move.client_y - top,
+  }))
+}
+
+// Older browsers don't list them, and none does for a page that's neither https nor localhost.
+fn moves_in(event: PointerEvent) -> List<browser.PointerEvent> {
+  batch = browser.event_of(event.handle)?.as<browser.PointerEvent>() else return []
+  if batch.supports("getCoalescedEvents") { batch.get_coalesced_events() } else { [] }
 }
 
 fn cell_under(event: PointerEvent) -> Cell {
