@@ -1,6 +1,7 @@
 #!/usr/bin/env node
 // When a browser's graphics restart, it wipes every canvas, and the page has to paint them again.
 import assert from "node:assert/strict";
+import { isDeepStrictEqual } from "node:util";
 import { withGame } from "./lib/chromium.mjs";
 
 // Crashes Chromium's graphics process, and waits until it has given every canvas back.
@@ -68,7 +69,68 @@ async function comesBackAtNight(game) {
   assert.equal((await game.colorAt("#action", [70, 73]))[3], 255, "Grub isn't on the bed");
 }
 
+// A digest of the pixels of each canvas on the page, whatever it's for.
+function pictures(game) {
+  return game.run(() =>
+    Promise.all(
+      [...document.querySelectorAll("canvas")].map(async (canvas) => {
+        const pen = new OffscreenCanvas(canvas.width, canvas.height).getContext("2d", { willReadFrequently: true });
+        pen.drawImage(canvas, 0, 0);
+        const digest = await crypto.subtle.digest("SHA-1", pen.getImageData(0, 0, canvas.width, canvas.height).data);
+        return `${canvas.id} ${new Uint32Array(digest).join("")}`;
+      }),
+    ),
+  );
+}
+
+// The ending of a night takes a second to play.
+async function stillPictures(game) {
+  let latest = await pictures(game);
+  await game.until("the pictures keep still", async () => {
+    await game.settle();
+    const earlier = latest;
+    latest = await pictures(game);
+    return isDeepStrictEqual(latest, earlier);
+  });
+
+  return latest;
+}
+
+async function everyPictureComesBack(game) {
+  const scenes = {
+    "four imps and a hint": async () => {
+      for (const button of ["Study", "Peek at your master's notes"]) await game.click(button);
+    },
+    "a stroke that's being held": async () => {
+      const [from, to] = await game.pointsOf([[40, 40], [40, 80]]);
+      await game.point("mouse", "press", from);
+      await game.point("mouse", "move", to);
+    },
+    "a verdict": async () => {
+      await game.point("mouse", "lift", (await game.pointsOf([[40, 80]]))[0]);
+      for (const button of ["Blow out the candle", "Skip to the end"]) await game.click(button);
+    },
+    "a room that's being furnished": async () => {
+      for (const button of ["Spare Room", "Furnish"]) await game.click(button);
+      await draw(game, [20, 20], [50, 40]);
+      await game.click("Mousehole");
+      await draw(game, [150, 60]);
+    },
+  };
+
+  await game.open({ isStill: true });
+  for (const [name, setScene] of Object.entries(scenes)) {
+    await setScene();
+    const before = await stillPictures(game);
+    const words = await game.text("main");
+    await restartGraphics(game);
+    assert.deepEqual(await pictures(game), before, `a restart changed a picture of ${name}`);
+    assert.equal(await game.text("main"), words);
+  }
+}
+
 await withGame(async (game) => {
+  await everyPictureComesBack(game);
   await comesBackInTheEvening(game);
   await comesBackAtNight(game);
 });

@@ -85,13 +85,16 @@ class Game {
     return this.sendToBrowser(method, params, this.tab.sessionId);
   }
 
-  // Opens the page in a new private window, so nothing is saved.
-  async open({ width = 1280, height = 800, address = "/" } = {}) {
+  // Opens the page in a new private window, so nothing is saved. `isStill` stops the fidgeting.
+  async open({ width = 1280, height = 800, address = "/", isStill = false } = {}) {
     if (this.profile) await this.sendToBrowser("Target.disposeBrowserContext", this.profile);
     this.profile = await this.sendToBrowser("Target.createBrowserContext");
     const { targetId } = await this.sendToBrowser("Target.createTarget", { url: "about:blank", ...this.profile });
     this.tab = await this.sendToBrowser("Target.attachToTarget", { targetId, flatten: true });
     await this.resize(width, height);
+    await this.send("Emulation.setEmulatedMedia", {
+      features: [{ name: "prefers-reduced-motion", value: isStill ? "reduce" : "no-preference" }],
+    });
     await this.send("Page.navigate", { url: this.origin + address });
     await this.until("the room shows", () => this.run(() => !!document.querySelector(".stage")));
     await this.settle();
