@@ -37,6 +37,7 @@ SPEC.md leaves the rest open, and this is what was decided.
 - The score is the whole minutes until the first imp arrives, up to the night's 360. An imp that arrives on the stroke of six is too late. A room's best also counts the minutes to spare, and is set when a night is watched or skipped to its end.
 - A double click on a button that moves the night along, or on to the next room, counts as one click, wherever its second half lands. So does any longer run of quick clicks.
 - A lost night's verdict names the imp that got there first, even if another was due in the same minute. In a dead heat, it names the one that's listed first.
+- When the browser has restarted its graphics, every picture comes back by itself, and the game goes on as it was.
 - Each room keeps its own Undo and Redo, 200 changes deep, until the page is reloaded, so Sweep doesn't ask. They start afresh in a room whose drawing another tab has changed, since this one then takes that drawing. A tab that only finds out at its next change adds a new stroke to that drawing, but doesn't rub out or sweep what it hasn't shown.
 - Each saved drawing, each best and the latest room is read by itself. One that names an unknown room or can't be read is passed over, as is a best below 0, and the next save keeps the old text under the key "progress.replaced". If a room is listed twice, the last entry that can be read counts. Text that isn't a JSON object gives a fresh start, and is kept under the key "progress.unread".
 - All the rooms share one saved value. So if two tabs save within a few milliseconds, one change may be lost, even in different rooms.
@@ -168,6 +169,7 @@ The proofs are about calls that return, so they don't say that a search ends, or
 - That the page fits a phone either way up, and that a finger can reach its buttons without drawing. That's tried in about 50 sizes of window.
 - That the smallest pictures stay on their pieces. Larger ones were only looked at.
 - What the page shows: its figures, the rest of its words, how fast the night passes, an imp's place between two steps, and sample pixels of the furniture, chalk, routes and imps.
+- That every canvas has the same pixels after Chromium's graphics process is crashed, in the evening and at a verdict. During a night, sample pixels are read.
 - Long runs of changes, undos and redos, which are compared with a plain list of versions, and that they stay in the room. So is that the page puts each room's Undo away as it leaves, and asks for it on coming back.
 - That every change is saved, that the line that's held ends under the hand, and that the night that's playing belongs to the drawing on the floor and has ended before its verdict shows. These are checked after every event in every page test.
 - That the saved JSON reads back, and that a bad entry in it costs the others nothing. Both are tried on generated ledgers, and on a list of bad layouts and dares.

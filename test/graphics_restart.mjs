@@ -66,7 +66,7 @@ async function comesBackAtNight(game) {
   await restartGraphics(game);
   assert.deepEqual(await paintedSamples(game), atNight);
   assert.equal(await game.text(".verdict p"), "Grub got to the bed at 1:46 am, 254 minutes short of dawn.");
-  assert.equal((await game.colorAt("#action", [70, 73]))[3], 255, "Grub isn't on the bed");
+  assert.equal((await game.colorAt("#action", [70, 46]))[3], 255, "Grub isn't on the bed");
 }
 
 // A digest of the pixels of each canvas on the page, whatever it's for.

@@ -38,7 +38,7 @@ view ImpRow(route: Route) {
       width="96"
       height="96"
       aria-hidden="true"
-      on.mount={paint_portrait(element, @breed)}
+      on.mount={keep_portrait(element, @breed)}
     ></canvas>
     <span>
       {@breed.title} " "
@@ -63,9 +63,15 @@ fn whereabouts(imp: Imp, imps: [Imp]) -> Text {
   ", {edge.name} {1 + neighbors.count(hole => hole.index() < imp.hole.index())}"
 }
 
+// When the browser's graphics restart, it gives the canvas back blank.
+fn keep_portrait(canvas: HTMLCanvasElement, breed: Breed) {
+  paint_portrait(canvas, breed)
+  canvas.on_contextrestored(_ => paint_portrait(canvas, breed))
+}
+
 fn paint_portrait(canvas: HTMLCanvasElement, breed: Breed) {
   pen = canvas.get_context("2d") else return
   cells = F64(breed.width()) + 5.0
-  pen.scale(F64(canvas.width) / cells, F64(canvas.height) / cells)
+  pen.set_transform(F64(canvas.width) / cells, 0, 0, F64(canvas.height) / cells, 0, 0)
   paint_imp(pen, breed, Pose { at: Point(cells / 2.0, cells / 2.0), heading: -0.7, stride: 0.0 })
 }

@@ -1,4 +1,4 @@
-// The room, as a stack of canvases. Each is painted only when what it shows has changed.
+// The room, as a stack of canvases. Each is painted only when its picture has changed or been lost.
 import browser
 import ./game
 import ./hand
@@ -13,8 +13,11 @@ pub view Stage() {
   // Only the pointer that began a stroke can go on with it, so a resting palm does no harm.
   var pointer: Int? = none
 
+  // When the browser's graphics restart, it gives each canvas back blank.
+  var wipes = 0
+
   task show_scenery {
-    restart on game.level, game.plan
+    restart on game.level, game.plan, @wipes
 
     await next_draw()
     if clean_pen(document.element("canvas#scenery")) is some(pen) {
@@ -31,7 +34,8 @@ pub view Stage() {
       hand.rub,
       picture.strokes_in_the_way,
       hints.shown,
-      vigil.phase
+      vigil.phase,
+      @wipes
 
     await next_draw()
     if clean_pen(document.element("canvas#chalk")) is some(pen) { paint_chalk(pen) }
@@ -69,6 +73,7 @@ pub view Stage() {
     role="application"
     tabindex="0"
     aria-label="The {game.level.title}'s floor. The arrow keys move your hand, and Space presses or lifts it."
+    on.mount={element.on_contextrestored(_ => @wipes += 1, capture: true)}
     on.pointerdown={press(event)}
     on.pointermove={move(event)}
     on.pointerup={release(event)}
