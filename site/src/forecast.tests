@@ -1,5 +1,5 @@
 import test_tabs { BrowserTab, css, wait }
-import ./player { color_on, drag, draw, open_game, text_of }
+import ./player { chalk_left, color_on, drag, draw, open_game, open_workbench, score_in, text_of }
 
 with test_tabs
 
@@ -69,4 +69,42 @@ test "the marching dots leave their old route before the stroke is let go" {
   drag(tab, [(40, 30), (40, 80)])
   wait(300ms)
   expect not shows_dots(tab, 45, 60)
+}
+
+// Needle has to walk the width of the room four times, and there's chalk for most of a fifth.
+fn open_long_way_round() -> BrowserTab {
+  tab = open_workbench()
+  tab.type("Breed of imp", "Needle")
+  draw(tab, [(8, 8)])
+  tab.click("Remove")
+  draw(tab, [(8, 60)])
+  tab.click("Move")
+  draw(tab, [(80, 60), (146, 102)])
+  tab.type("Inches of chalk", "600")
+  for button in ["Set", "Done furnishing", "Ruler"] { tab.click(button) }
+  for line in [[(0, 14), (151, 14)], [(159, 22), (8, 22)], [(0, 30), (151, 30)]] { draw(tab, line) }
+  tab
+}
+
+test "an imp that's more than a day away isn't shown as due tonight" {
+  set_time_limit(240s)
+  tab = open_long_way_round()
+  expect text_of(tab, ".arrival") == "4:57 pm"
+  for (end, arrival) in [(25, "11:57 pm"), (24, "12:01 am +1 day")] {
+    draw(tab, [(159, 38), (end, 38)])
+    expect text_of(tab, ".arrival") == arrival
+    tab.click("Undo")
+  }
+
+  draw(tab, [(159, 38), (15, 38)])
+  expect text_of(tab, ".panel li") == "Needle 3 in. wide 12:37 am +1 day"
+  expect chalk_left(tab) == "3.0 inches" and score_in(tab) == "360"
+
+  // The time keeps to one line, clear of the name, and all of the row is on the screen.
+  for (width, height) in [(390, 800), (568, 320), (320, 568)] {
+    tab.resize(width, height)
+    [name, time] = tab.bounding_boxes(css("li > span")) else panic("a row has a name and a time")
+    expect not name.overlaps(time) and time.height < 30.0 and time.x + time.width <= F64(width)
+    expect not tab.overflows_horizontally(css("html, .panel, li, li > span"))
+  }
 }

@@ -15,4 +15,6 @@ test "a drawing can't use up more night than there is" {
 }
 
 expect [0, 59, 60, 360].map(clock_time) == ["12:00 am", "12:59 am", "1:00 am", "6:00 am"]
-expect [725, 785, 1445].map(clock_time) == ["12:05 pm", "1:05 pm", "12:05 am"]
+expect [725, 785, 1439].map(clock_time) == ["12:05 pm", "1:05 pm", "11:59 pm"]
+expect [1440, 1445].map(clock_time) == ["12:00 am +1 day", "12:05 am +1 day"]
+expect [2879, 2880].map(clock_time) == ["11:59 pm +1 day", "12:00 am +2 days"]
