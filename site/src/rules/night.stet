@@ -30,3 +30,9 @@ pub fn clock_time(minutes: Int) -> Text {
   hours = minutes / 60 % 24
   "{(hours + 11) % 12 + 1}:{(minutes % 60).zero_pad(2)} {if hours < 12 { "am" } else { "pm" }}"
 }
+
+// What would mislead: two different minutes that read the same.
+pub proof fn times_read_apart(one: Int, other: Int) {
+  require 0 <= one < other
+  claim clock_time(one) != clock_time(other)
+}
