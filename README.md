@@ -35,6 +35,7 @@ SPEC.md leaves the rest open, and this is what was decided.
 - A refusal names the widest imp that the stroke would seal out, and asks for a gap of that imp's width. If the stroke's chalk would lie under an imp of that name as it stands in its hole, it asks for more room round the mousehole instead. The warning while the stroke is held names the same imp.
 - A refusal goes for good when the player changes the floor, asks for a hint, blows out the candle or leaves the room.
 - The score is the whole minutes until the first imp arrives, up to the night's 360. An imp that arrives on the stroke of six is too late. A room's best also counts the minutes to spare, and is set when a night is watched or skipped to its end.
+- An imp's time is given by the clock, and from 1,440 minutes on it's followed by the whole days, as in "12:37 am +1 day".
 - A double click on a button that moves the night along, or on to the next room, counts as one click, wherever its second half lands. So does any longer run of quick clicks.
 - A lost night's verdict names the imp that got there first, even if another was due in the same minute. In a dead heat, it names the one that's listed first.
 - When the browser has restarted its graphics, every picture comes back by itself, and the game goes on as it was.
@@ -146,6 +147,7 @@ These are about the page's record of progress, the `Ledger`. That the record its
 **The night**
 
 - The score is the quickest imp's time, or the whole night if that's less.
+- Two different minutes of arrival are never written the same.
 - The night's minute starts at 0, never passes the score, and stops on it.
 - At each moment, an imp has taken just the whole steps that its pace allows. None is on the bed before the night is over.
 - The verdict opens with an imp's name just when the score is short of dawn. No imp is ahead of that one, it's on the bed when the night ends, and the time that's given is the score.
@@ -159,7 +161,7 @@ The proofs are about calls that return, so they don't say that a search ends, or
 
 ## What's only tested
 
-- The definitions that the claims share with the code: the shapes of the furniture, which cells are neighbors or bare floor, what counts as a shake, whether a drawing is still the one that's saved, whether two layouts or dares are the same, the imps' paces, a stroke's extra 3 inches, and how a time is written. Routes are also compared with a plain search that has its own discs and steps.
+- The definitions that the claims share with the code: the shapes of the furniture, which cells are neighbors or bare floor, what counts as a shake, whether a drawing is still the one that's saved, whether two layouts or dares are the same, the imps' paces, a stroke's extra 3 inches, and that a time is written as a clock would give it. Routes are also compared with a plain search that has its own discs and steps.
 - That each of the six rooms can be won with its chalk, by drawing its hints.
 - That a ring or a wall is drawn once it has the gap that its refusal asked for. The gap still has to be where the imps can get to it.
 - Turning a pointer's or a key's moves into cells, that a line is straight and a shaky one is smoothed, and that the thumb acts where it's lifted.

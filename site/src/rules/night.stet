@@ -3,6 +3,8 @@ import ./route { Route }
 
 pub const dawn = 360
 
+const a_day = 24 * 60
+
 // How many whole minutes the imp takes to reach the bed.
 pub fn minutes_on(route: Route) -> Int { route.length.floor_div(route.imp.breed.pace) }
 
@@ -25,14 +27,37 @@ pub fn score(routes: [Route]) -> Int {
   min(first_arrival(routes), dawn)
 }
 
-// The time as a clock would give it, such as "12:05 am".
+// The time as a clock would give it, and any whole days, such as "12:05 am" or "12:05 am +1 day".
 pub fn clock_time(minutes: Int) -> Text {
-  hours = minutes / 60 % 24
-  "{(hours + 11) % 12 + 1}:{(minutes % 60).zero_pad(2)} {if hours < 12 { "am" } else { "pm" }}"
+  "{hour_on_the_dial(minutes)}:{(minutes % 60).zero_pad(2)} {half_and_day(minutes)}"
+}
+
+fn hour_on_the_dial(minutes: Int) -> Int { (minutes / 60 + 11) % 12 + 1 }
+
+fn half_and_day(minutes: Int) -> Text {
+  half = if minutes % a_day < a_day / 2 { "am" } else { "pm" }
+  match minutes / a_day {
+    0 => half
+    1 => "{half} +1 day"
+    days => "{half} +{days} days"
+  }
 }
 
 // What would mislead: two different minutes that read the same.
 pub proof fn times_read_apart(one: Int, other: Int) {
   require 0 <= one < other
   claim clock_time(one) != clock_time(other)
+
+  // The colon and the first space cut a time into three parts, which are each the same if it is.
+  spec (past, other_past) = (zero_padded(one % 60, 2), zero_padded(other % 60, 2))
+  spec (rest, other_rest) = (half_and_day(one).bytes, half_and_day(other).bytes)
+  proof joined_parts_match(
+    signed_decimal(hour_on_the_dial(one)),
+    past + [' '] + rest,
+    ':',
+    signed_decimal(hour_on_the_dial(other)),
+    other_past + [' '] + other_rest,
+  )
+  proof joined_parts_match(past, rest, ' ', other_past, other_rest)
+  prove if rest == other_rest { one / 720 == other / 720 }
 }
