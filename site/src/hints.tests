@@ -1,5 +1,10 @@
+import json
 import test_tabs { BrowserTab }
-import ./player { chalk_left, color_on, draw, open_game, text_of }
+import ./player { chalk_left, color_on, draw, open_game, shows_chalk, text_of, win_the_garret }
+import ./rules/grid { Cell }
+import ./rules/imp { Imp }
+import ./rules/plan { Plan }
+import ./rules/samples { maze_room }
 
 with test_tabs
 
@@ -32,4 +37,59 @@ test "hints come one at a time, cost nothing, and stay in their room" {
   expect shows_hint(tab, 94, 50)
   tab.click("Hide the hints")
   expect not shows_hint(tab, 94, 50)
+}
+
+const over_the_desk: List<(Int, Int)> = [
+  (56, 15), (56, 80), (106, 80), (106, 90), (126, 90), (126, 30),
+]
+
+fn open_needles_maze(inches: u16) -> BrowserTab {
+  layout = Plan {
+    ..maze_room,
+    imps: [Imp { breed: :needle, hole: Cell(8, 30) }],
+    chalk: 10 * inches,
+  }
+
+  tab = open_game()
+  tab.store(:local, "progress", json.object().put("spare_layout", layout).finish())
+  tab.click("Spare Room")
+  tab
+}
+
+fn peek_at_own_dare(tab: BrowserTab) {
+  tab.click("Copy a dare")
+  tab.visit("/#{tab.value("Your dare's link").cut('#').1 else ""}")
+  tab.click("Peek at your friend's notes")
+}
+
+// A hint is dashed, so this looks along a stretch of the row.
+fn strongest_gold(tab: BrowserTab, left: Int, y: Int) -> Int {
+  var strongest = 0
+  for x in left..left + 6 { strongest = max(strongest, color_on(tab, "#chalk", x, y).a) }
+
+  strongest
+}
+
+test "a hint runs on over the desk that its stroke crossed, so it can be traced with the same chalk" {
+  set_time_limit(120s)
+  tab = open_needles_maze(177)
+  draw(tab, over_the_desk)
+  peek_at_own_dare(tab)
+  expect text_of(tab, "#to-beat") == "To beat: 360 + 252"
+  expect shows_hint(tab, 116, 90) and not shows_hint(tab, 126, 30)
+  expect 60 < strongest_gold(tab, 113, 90) < strongest_gold(tab, 80, 80) - 60
+
+  draw(tab, over_the_desk)
+  expect chalk_left(tab) == "0.2 inches" and text_of(tab, ".arrival") == "10:12 am"
+  expect shows_chalk(tab, 126, 60) and not shows_chalk(tab, 116, 90)
+}
+
+test "two strokes that end on the same desk are two hints, with nothing between them" {
+  set_time_limit(120s)
+  tab = open_needles_maze(320)
+  win_the_garret(tab)
+  peek_at_own_dare(tab)
+  tab.click("Show hint 2 of 2")
+  expect shows_hint(tab, 106, 85) and shows_hint(tab, 126, 85)
+  for x in [106, 116, 126] { expect color_on(tab, "#chalk", x, 90).a == 0 }
 }
