@@ -3,7 +3,7 @@ import icons { Icon }
 import ./commands { run }
 import ./game
 import ./master { masters_trails }
-import ./rules/stroke { Stroke }
+import ./rules/hint { Hint }
 
 const most_of_a_circle = 1300
 
@@ -27,7 +27,7 @@ pub live is_first_lesson =
 // A new dare may have fewer hints, and be drawn before they've been hidden.
 live count = if @is_first_lesson { max(@times_asked, 1) } else { min(@times_asked, @trails.size) }
 
-pub live shown = @trails[..@count].map(trail => Stroke(game.drawing.room.plan, trail))
+pub live shown = @trails[..@count].map(trail => Hint(game.plan, trail))
 
 pub live is_asked = @times_asked > 0
 
