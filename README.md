@@ -34,6 +34,7 @@ SPEC.md leaves the rest open, and this is what was decided.
 - A press on the floor while the keyboard holds a tool down lifts that tool where it had got to, and does nothing more, however it then moves. Escape, a shortcut, a button, lost focus and an interrupted touch give a stroke up.
 - A refusal names the widest imp that the stroke would seal out, and asks for a gap of that imp's width. If the stroke's chalk would lie under an imp of that name as it stands in its hole, it asks for more room round the mousehole instead. The warning while the stroke is held names the same imp.
 - A refusal goes for good when the player changes the floor, asks for a hint, blows out the candle or leaves the room.
+- A hint shows a stroke's marks in gold, and in a fainter gold where it passed over furniture, the bed or a wall between two of them. Nothing shows before its first mark or after its last.
 - The score is the whole minutes until the first imp arrives, up to the night's 360. An imp that arrives on the stroke of six is too late. A room's best also counts the minutes to spare, and is set when a night is watched or skipped to its end.
 - An imp's time is given by the clock, and from 1,440 minutes on it's followed by the whole days, as in "12:37 am +1 day".
 - A double click on a button that moves the night along, or on to the next room, counts as one click, wherever its second half lands. So does any longer run of quick clicks.
@@ -127,10 +128,14 @@ It's only tested that a change does what was asked, and that one which fits the 
 **Dares**
 
 - A dare's text reads back with exactly the layout, strokes and first arrival that were sent.
-- Any dare that opens can be won with its chalk, by repeating its sender's strokes exactly. It isn't proved that tracing the hints by hand will do. They don't show where a stroke crossed furniture or a wall, and each extra stroke costs 3 inches.
+- Any dare that opens can be won with its chalk, by repeating its sender's strokes exactly. It isn't proved that tracing the hints by hand will do, since a hand may stray, and a hint doesn't show which way its stroke went, or how often.
 - Opening a dare touches no other room's layout, drawing or best. The same dare again keeps the Guest Room's drawing and best, and a different one wipes both.
 
 Copying the link, and taking it from the address bar, are only tested.
+
+**Hints**
+
+- In any room, a hint has every cell that its stroke passed over from its first mark to its last, and no other. The ones that aren't bare floor are kept apart from its marks. That the page paints them all, and those in a fainter gold, is only tested.
 
 **Saving**
 

@@ -39,6 +39,18 @@ test "hints come one at a time, cost nothing, and stay in their room" {
   expect not shows_hint(tab, 94, 50)
 }
 
+test "the master's hints cross furniture too, and only show there while they're asked for" {
+  tab = open_game()
+  for button in ["Glasshouse", "Peek at your master's notes", "Show hint 2 of 2"] {
+    tab.click(button)
+  }
+
+  expect shows_hint(tab, 32, 41) and shows_hint(tab, 52, 21)
+  tab.click("Hide the hints")
+  draw(tab, [(70, 21), (40, 21)])
+  expect shows_chalk(tab, 65, 21) and color_on(tab, "#chalk", 52, 21).a == 0
+}
+
 const over_the_desk: List<(Int, Int)> = [
   (56, 15), (56, 80), (106, 80), (106, 90), (126, 90), (126, 30),
 ]

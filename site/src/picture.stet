@@ -30,7 +30,7 @@ fn latest_objection() -> Objection? {
 pub fn paint_chalk(pen: Pen) {
   if vigil.phase == :evening {
     for route in hand.preview.routes { paint_lane(pen, route) }
-    for hint in hints.shown { paint_hint(pen, hint.marks) }
+    for hint in hints.shown { paint_hint(pen, hint) }
   }
 
   if hand.change is some(change) {

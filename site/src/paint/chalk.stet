@@ -2,6 +2,7 @@
 import browser
 import random
 import ../rules/grid { Cell }
+import ../rules/hint { Hint }
 import ./pen { Pen, Point, middle_of }
 
 pub const white = "244 240 228"
@@ -35,13 +36,18 @@ pub fn paint_marks(pen: Pen, marks: [Cell], rgb: Str) {
   }
 }
 
-pub fn paint_hint(pen: Pen, marks: [Cell]) {
-  trace_marks(pen, marks)
+pub fn paint_hint(pen: Pen, hint: Hint) {
+  paint_dashes(pen, hint.crossed, 0.35, 0.6)
+  paint_dashes(pen, hint.marks, if hint.marks.size == 1 { 1.2 } else { 0.35 }, 1.0)
+}
+
+fn paint_dashes(pen: Pen, cells: [Cell], thickness: F64, strength: F64) {
+  trace_marks(pen, cells)
   pen.line_width = 3
-  pen.stroke_style = "rgb({gold} / 0.14)"
+  pen.stroke_style = "rgb({gold} / {0.14 * strength})"
   pen.stroke()
-  pen.line_width = if marks.size == 1 { 1.2 } else { 0.35 }
-  pen.stroke_style = "rgb({gold} / 0.75)"
+  pen.line_width = thickness
+  pen.stroke_style = "rgb({gold} / {0.75 * strength})"
   pen.set_line_dash([1.2, 1.4])
   pen.stroke()
   pen.set_line_dash(List<F64>())

@@ -4,9 +4,10 @@ import ./plan { Plan }
 import ./stroke { Stroke, marks_of }
 import ./trail { Trail }
 
-pub data Hint { marks: List<Cell> }
+// `crossed` has the furniture, bed and wall that the stroke passed over between its marks.
+pub data Hint { marks: List<Cell>, crossed: List<Cell> }
 
-spec fn Hint.shows(self, cell: Cell) -> Bool { @marks.has(cell) }
+spec fn Hint.shows(self, cell: Cell) -> Bool { @marks.has(cell) or @crossed.has(cell) }
 
 // The stroke has made its first mark by this position in its trail, and isn't past its last.
 spec fn is_under_way(plan: Plan, trail: [Cell], at: Int) -> Bool {
@@ -16,6 +17,7 @@ spec fn is_under_way(plan: Plan, trail: [Cell], at: Int) -> Bool {
 
 pub fn Hint.new(plan: Plan, trail: Trail) -> Hint {
   claim result.marks == marks_of(plan, trail.cells)
+  claim every cell in result.crossed { not plan.is_bare(cell) }
 
   // A gap would make one stroke look like two, which cost more to trace.
   claim every at, cell in trail.cells {
@@ -29,5 +31,23 @@ pub fn Hint.new(plan: Plan, trail: Trail) -> Hint {
     }
   }
 
-  Hint { marks: Stroke(plan, trail).marks }
+  first = trail.cells.find_where(cell => plan.is_bare(cell))
+    else return Hint { marks: [], crossed: [] }
+  last = trail.cells.find_last_where(cell => plan.is_bare(cell)) else first
+
+  // Crossing costs no chalk, so a dare can do it without end. Each cell is only painted once.
+  var crossed = Set<Cell>()
+  for at in first..last {
+    invariant every cell in crossed {
+      not plan.is_bare(cell) and any passed in first..at { trail.cells[passed] == cell }
+    }
+
+    invariant every passed in first..at {
+      plan.is_bare(trail.cells[passed]) or crossed.has(trail.cells[passed])
+    }
+
+    if not plan.is_bare(trail.cells[at]) { crossed.add(trail.cells[at]) }
+  }
+
+  Hint { marks: Stroke(plan, trail).marks, crossed: crossed.into_list() }
 }
