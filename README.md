@@ -13,10 +13,6 @@ It's written in Stet, whose pages are experimental. It has only been tried in Ch
 
 The smallest windows that it fits are 568 by 280 pixels on its side, and 320 by 568 upright. In any window that's wider than it's tall, the whole room stays in view, and the panel scrolls beside it. If that window is 640 pixels wide or less, the title gives up its place to the tabs.
 
-## A question for the owner
-
-**Should splitting a stroke with the thumb cost 3 inches?** The thumb was asked to give back the length of line that's gone, and to leave ordinary strokes. But each ordinary stroke holds 3 inches more than its length, which the rag returns. So a rub in the middle of a line can't do both without making 3 inches of chalk from nothing. For now the new stroke's 3 inches come out of what's given back. If they were waived, a leftover would have to be a cheaper kind of stroke, and a friend who traced a dare's hints could run out of chalk.
-
 ## The rules
 
 1. Each imp takes a shortest route on the room's grid, for its own width.
@@ -49,7 +45,7 @@ SPEC.md leaves the rest open, and this is what was decided.
 - It acts once, where it's lifted. It takes the stroke with the nearest mark, the newest in a tie, and rubs out just those of its marks that are 4 inches or less from the hand. With no mark that near, it does nothing. Each rub is one step of Undo.
 - Whatever stays is one or more ordinary strokes, in the old one's place in the order. A leftover without a mark is dropped.
 - The line goes right up to the chalk that stays, even across furniture, so that furniture no longer counts as passed over. An end that the thumb didn't cut keeps its path.
-- It gives back the length of line that's gone, measured on bare floor as drawing measures it, less 3 inches for each leftover after the first. If no mark stays, it's the same as the rag.
+- It gives back the length of line that's gone, measured on bare floor as drawing measures it, less 3 inches for each leftover after the first, even on a line that was gone over. If no mark stays, it's the same as the rag.
 - So a small nick in the middle of a line can cost chalk. If there's too little in hand for that, the rub is refused, and changes nothing.
 - Until it's lifted, the marks that would go are gold, and the line under the room says what the rub would give back or cost. If it would be refused, they're red, and the line warns of that. The chalk left, the routes and the score follow once it's lifted.
 
