@@ -33,7 +33,7 @@ pub fn Hint.new(plan: Plan, trail: Trail) -> Hint {
 
   first = trail.cells.find_where(cell => plan.is_bare(cell))
     else return Hint { marks: [], crossed: [] }
-  last = trail.cells.find_last_where(cell => plan.is_bare(cell)) else first
+  last = trail.cells.find_last_where(cell => plan.is_bare(cell)) else panic("there's a mark")
 
   // Crossing costs no chalk, so a dare can do it without end. Each cell is only painted once.
   var crossed = Set<Cell>()

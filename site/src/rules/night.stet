@@ -48,16 +48,6 @@ pub proof fn times_read_apart(one: Int, other: Int) {
   require 0 <= one < other
   claim clock_time(one) != clock_time(other)
 
-  // The colon and the first space cut a time into three parts, which are each the same if it is.
-  spec (past, other_past) = (zero_padded(one % 60, 2), zero_padded(other % 60, 2))
-  spec (rest, other_rest) = (half_and_day(one).bytes, half_and_day(other).bytes)
-  proof joined_parts_match(
-    signed_decimal(hour_on_the_dial(one)),
-    past + [' '] + rest,
-    ':',
-    signed_decimal(hour_on_the_dial(other)),
-    other_past + [' '] + other_rest,
-  )
-  proof joined_parts_match(past, rest, ' ', other_past, other_rest)
-  prove if rest == other_rest { one / 720 == other / 720 }
+  // The hour and the minute fix a time within half a day, and the rest says which half that is.
+  prove if half_and_day(one) == half_and_day(other) { one / (a_day / 2) == other / (a_day / 2) }
 }
