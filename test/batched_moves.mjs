@@ -4,6 +4,9 @@ import assert from "node:assert/strict";
 import { setTimeout as sleep } from "node:timers/promises";
 import { withGame } from "./lib/chromium.mjs";
 
+// A cell is little more than two pixels wide here.
+const phone = { width: 390, height: 800 };
+
 // Every cell on the way through these corners, which are joined by level or upright lines.
 function cellsThrough(first, ...corners) {
   const cells = [first];
@@ -99,7 +102,7 @@ async function followsAnyHand(game, pointer, seed) {
   const hand = wander(below);
   const lines = [];
   for (const batchSize of [() => 1, () => 1 + below(20)]) {
-    await game.open();
+    await game.open(pointer === "finger" ? phone : {});
     await drag(game, pointer, hand, batchSize);
     lines.push(await savedLine(game));
   }

@@ -86,22 +86,18 @@ class Game {
   }
 
   // Opens the page in a new private window, so nothing is saved. `isStill` stops the fidgeting.
-  async open({ width = 1280, height = 800, address = "/", isStill = false } = {}) {
+  async open({ width = 1280, height = 800, isStill = false } = {}) {
     if (this.profile) await this.sendToBrowser("Target.disposeBrowserContext", this.profile);
     this.profile = await this.sendToBrowser("Target.createBrowserContext");
     const { targetId } = await this.sendToBrowser("Target.createTarget", { url: "about:blank", ...this.profile });
     this.tab = await this.sendToBrowser("Target.attachToTarget", { targetId, flatten: true });
-    await this.resize(width, height);
+    await this.send("Emulation.setDeviceMetricsOverride", { width, height, deviceScaleFactor: 1, mobile: false });
     await this.send("Emulation.setEmulatedMedia", {
       features: [{ name: "prefers-reduced-motion", value: isStill ? "reduce" : "no-preference" }],
     });
-    await this.send("Page.navigate", { url: this.origin + address });
+    await this.send("Page.navigate", { url: this.origin });
     await this.until("the room shows", () => this.run(() => !!document.querySelector(".stage")));
     await this.settle();
-  }
-
-  resize(width, height) {
-    return this.send("Emulation.setDeviceMetricsOverride", { width, height, deviceScaleFactor: 1, mobile: false });
   }
 
   // Calls `code` in the page. Its arguments and its result travel as JSON.
