@@ -1,9 +1,10 @@
-import json
 import test_tabs { TestColor, css }
 import ./level { Level }
-import ./player { color_on, draw, open_game, open_maze, text_of }
+import ./player {
+  color_on, draw, link_to, open_game, open_maze, open_room, open_spare_room, text_of,
+}
 import ./rules/plan { Kind }
-import ./rules/samples { dare_text, maze_room, maze_strokes, piece, room_with }
+import ./rules/samples { maze_room, piece, room_with }
 
 with test_tabs
 
@@ -19,8 +20,7 @@ test "each room has its own story, and its bed is painted where it stands" {
 }
 
 test "a piece of furniture is painted over just the cells that it takes up" {
-  tab = open_game()
-  tab.click("Scullery")
+  tab = open_room("Scullery")
 
   // The table stands on end, from (68, 70) to (85, 101), and is redder than the floor.
   for (x, y) in [(68, 70), (85, 101), (68, 101)] { expect color_on(tab, "#scenery", x, y).r > 85 }
@@ -33,9 +33,7 @@ test "the smallest piece of each kind has no part of its picture on the floor be
   set_time_limit(120s)
   pieces =
     Kind.all.map(kind => piece(kind, 12 + 24 * (Int(kind) % 6), 10 + 90 * (Int(kind) / 6), 8, 8))
-  tab = open_game()
-  tab.store(:local, "progress", json.object().put("spare_layout", room_with(pieces)).finish())
-  tab.click("Spare Room")
+  tab = open_spare_room(room_with(pieces))
   for small in pieces {
     (left, middle) = (small.area.left, small.area.top + 3)
     for x in [left - 3, left, left + 10] {
@@ -57,8 +55,7 @@ test "the lesson opens and closes, and its keys don't reach the game" {
 }
 
 test "the busiest room fits a laptop, and a phone either way up" {
-  tab = open_game()
-  tab.click("Study")
+  tab = open_room("Study")
   tab.resize(1366, 700)
   button = tab.bounding_box("Blow out the candle")
   expect button.y + button.height <= 700.0
@@ -73,7 +70,7 @@ test "all eight tabs can be reached on a phone either way up, with no scrolling 
   tab = open_game()
   (width, height) = each((390, 800), (844, 390))
   tab.resize(width, height)
-  tab.visit("/#dare={dare_text(maze_room, maze_strokes)}")
+  tab.visit(link_to(maze_room))
   boxes = tab.bounding_boxes(css("[role=tab]"))
   expect boxes.size == 8 and boxes.all(box => box.x >= 0.0 and box.x + box.width <= F64(width))
   for level in Level.all {
@@ -100,7 +97,7 @@ test "all four tools fit in one row on a phone, either way up" {
 test "the room and its longest line both fit a phone on its side" {
   set_time_limit(120s)
   tab = open_maze()
-  tab.visit("/#dare={dare_text(maze_room, maze_strokes)}")
+  tab.visit(link_to(maze_room))
   tab.resize(844, 390)
   for button in ["Spare Room", "Furnish", "Remove"] { tab.click(button) }
   draw(tab, [(115, 95)])

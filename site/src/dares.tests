@@ -1,27 +1,18 @@
-import test_tabs { BrowserTab, css, open_tab, wait }
+import test_tabs { BrowserTab, css, wait }
 import ./player {
-  chalk_left, color_on, drag, draw, open_game, open_maze, open_workbench, put_down, score_in,
-  sit_out_the_night, text_of, win_the_garret,
+  chalk_left, color_on, drag, draw, link_to, open_game, open_maze, open_workbench, put_down,
+  score_in, sit_out_the_night, skip_to_the_verdict, survive_all_but_the_garret, text_of,
+  win_the_garret,
 }
 import ./rules/plan { Plan }
-import ./rules/samples { dare_text, maze_room, maze_strokes, piece, room_with }
+import ./rules/samples { maze_room, maze_strokes, piece, room_with }
 
 with test_tabs
 
 const smudged = "That dare is smudged, and can't be played."
 
-fn link_to(layout: Plan, strokes: Str = maze_strokes) -> Text {
-  "/#dare={dare_text(layout, strokes)}"
-}
-
-fn open_link(link: Str) -> BrowserTab {
-  tab = open_tab(link)
-  tab.set_frame_rate(5)
-  tab
-}
-
 fn verdict_in(tab: BrowserTab) -> Text {
-  for _ in 0..2 { tab.press("b") }
+  skip_to_the_verdict(tab)
   words = text_of(tab, ".verdict, .panel .primary")
   tab.press("b")
   words
@@ -65,7 +56,7 @@ test "a friend plays a dare and beats it, and their own Spare Room is left alone
 test "the same dare keeps the Guest Room, a smudged one changes nothing, and another replaces it" {
   set_time_limit(120s)
   link = link_to(maze_room)
-  tab = open_link(link)
+  tab = open_game(link)
   draw(tab, [(40, 40), (40, 80)])
   sit_out_the_night(tab)
   tab.reload()
@@ -99,20 +90,20 @@ test "the same dare keeps the Guest Room, a smudged one changes nothing, and ano
 }
 
 test "a smudged dare opens no Guest Room" {
-  tab = open_link("/#dare={each("", "%ff%", "e30")}")
+  tab = open_game("/#dare={each("", "%ff%", "e30")}")
   expect text_of(tab, ".notice") == smudged and tab.count(css("[role=tab]")) == 7
 }
 
 test "a tab follows another to a new dare, and leaves the old one's hints, Undo and stroke behind" {
   set_time_limit(120s)
-  first = open_link(link_to(maze_room, strokes: "{maze_strokes} 56,80,{"8".repeat(28)}"))
+  first = open_game(link_to(maze_room, strokes: "{maze_strokes} 56,80,{"8".repeat(28)}"))
   draw(first, [(20, 20)])
   for button in ["Sweep", "Peek at your friend's notes", "Show hint 2 of 3", "Show hint 3 of 3"] {
     first.click(button)
   }
 
   drag(first, [(40, 40), (40, 80)])
-  _ = open_link(link_to(maze_room))
+  _ = open_game(link_to(maze_room))
   wait(200ms)
   first.pointer_up()
   expect text_of(first, "#to-beat") == "To beat: 360 + 62" and chalk_left(first) == "320.0 inches"
@@ -121,13 +112,9 @@ test "a tab follows another to a new dare, and leaves the old one's hints, Undo 
 
 test "a tab that hasn't heard that its dare has gone saves no stroke or night anywhere" {
   set_time_limit(120s)
-  tab = open_link(link_to(maze_room))
+  tab = open_game(link_to(maze_room))
   tab.store(:local, "progress", `{"level":"guest"}`, is_heard: false)
-  if each(false, true) {
-    draw(tab, [(40, 40), (40, 80)])
-  } else {
-    for _ in 0..2 { tab.press("b") }
-  }
+  if each(false, true) { draw(tab, [(40, 40), (40, 80)]) } else { skip_to_the_verdict(tab) }
 
   for _ in 0..2 {
     expect text_of(tab, "[aria-selected=true]") == "Garret" and tab.count(css("[role=tab]")) == 7
@@ -139,8 +126,7 @@ test "a tab that hasn't heard that its dare has gone saves no stroke or night an
 test "the apprenticeship is just the six rooms" {
   set_time_limit(120s)
   tab = open_game()
-  others = `["scullery",360],["library",400],["undercroft",361],["glasshouse",500],["study",360]`
-  tab.store(:local, "progress", `{"best_arrivals":[` + others + `]}`)
+  survive_all_but_the_garret(tab)
   tab.visit(link_to(maze_room))
   win_the_garret(tab)
   expect not verdict_in(tab).contains("apprentice no longer")

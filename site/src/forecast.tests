@@ -1,5 +1,8 @@
 import test_tabs { BrowserTab, css, wait }
-import ./player { chalk_left, color_on, drag, draw, open_game, open_workbench, score_in, text_of }
+import ./player {
+  add_hole, chalk_left, color_on, drag, draw, open_game, open_room, open_workbench, score_in,
+  set_chalk, text_of, use_tool,
+}
 
 with test_tabs
 
@@ -24,8 +27,7 @@ test "the score and the route follow a stroke while it's still being drawn" {
 }
 
 test "a crack that turns Lummox aside doesn't slow Needle" {
-  tab = open_game()
-  tab.click("Scullery")
+  tab = open_room("Scullery")
   before = tab.texts(css(".arrival"))
   draw(tab, [(120, 2), (120, 43)])
   draw(tab, [(120, 49), (120, 90)])
@@ -34,16 +36,14 @@ test "a crack that turns Lummox aside doesn't slow Needle" {
 }
 
 test "each imp is painted at its hole, as wide as the rules say" {
-  tab = open_game()
-  tab.click("Undercroft")
+  tab = open_room("Undercroft")
   wait(1s)
   expect color_on(tab, "#action", 147, 34).a > 200 and color_on(tab, "#action", 151, 41).a < 100
   expect color_on(tab, "#action", 140, 8).a == 255
 }
 
 test "every imp has its own row, and two of a kind are told apart by their walls" {
-  tab = open_game()
-  tab.click("Study")
+  tab = open_room("Study")
   expect text_of(tab, "#score") == "47 of 360 minutes"
   expect tab.texts(css(".panel li")) == [
     "Needle 3 in. wide 3:22 am",
@@ -74,14 +74,11 @@ test "the marching dots leave their old route before the stroke is let go" {
 // Needle has to walk the width of the room four times, and there's chalk for most of a fifth.
 fn open_long_way_round() -> BrowserTab {
   tab = open_workbench()
-  tab.type("Breed of imp", "Needle")
-  draw(tab, [(8, 8)])
-  tab.click("Remove")
-  draw(tab, [(8, 60)])
-  tab.click("Move")
-  draw(tab, [(80, 60), (146, 102)])
-  tab.type("Inches of chalk", "600")
-  for button in ["Set", "Done furnishing", "Ruler"] { tab.click(button) }
+  add_hole(tab, "Needle", 8, 8)
+  use_tool(tab, "Remove", [(8, 60)])
+  use_tool(tab, "Move", [(80, 60), (146, 102)])
+  set_chalk(tab, "600")
+  for button in ["Done furnishing", "Ruler"] { tab.click(button) }
   for line in [[(0, 14), (151, 14)], [(159, 22), (8, 22)], [(0, 30), (151, 30)]] { draw(tab, line) }
   tab
 }

@@ -1,6 +1,6 @@
 import test_tabs { css }
 import ./player {
-  chalk_left, color_on, drag, draw, open_game, pixel_of, point_at, shows_chalk, text_of,
+  chalk_left, color_on, drag, draw, open_game, open_room, pixel_of, point_at, shows_chalk, text_of,
 }
 
 with test_tabs
@@ -117,8 +117,7 @@ const ring_so_far: List<(Int, Int)> = [(90, 50), (90, 38), (122, 38), (122, 78),
 
 test "a ring that overshoots its gap by two inches is saved by coming back" {
   set_time_limit(120s)
-  tab = open_game()
-  tab.click("Study")
+  tab = open_room("Study")
   drag(tab, ring_so_far + [(90, 58)])
   expect text_of(tab, ".alarming") == "This stroke would seal Lummox out, so it will be refused."
   point_at(tab, 90, 60)
@@ -132,8 +131,7 @@ test "a ring that overshoots its gap by two inches is saved by coming back" {
 
 test "a ring that overshoots its gap by three inches is refused, even after coming back" {
   set_time_limit(120s)
-  tab = open_game()
-  tab.click("Study")
+  tab = open_room("Study")
   draw(tab, ring_so_far + [(90, 57), (90, 60)])
   expect text_of(tab, ".notice")
     == "Refused: that would seal Lummox out. Leave a gap 9 inches wide. No chalk was spent."

@@ -1,17 +1,14 @@
-import json
 import test_tabs { BrowserTab }
-import ./player { chalk_left, color_on, draw, open_game, shows_chalk, text_of, win_the_garret }
+import ./player {
+  chalk_left, color_on, draw, open_game, open_room, open_spare_room, shows_chalk, shows_hint,
+  take_own_dare, text_of, win_the_garret,
+}
 import ./rules/grid { Cell }
 import ./rules/imp { Imp }
 import ./rules/plan { Plan }
 import ./rules/samples { maze_room }
 
 with test_tabs
-
-fn shows_hint(tab: BrowserTab, x: Int, y: Int) -> Bool {
-  color = color_on(tab, "#chalk", x, y)
-  color.a > 0 and color.r > color.g > color.b
-}
 
 test "the first circle is shown until most of it could have been traced" {
   tab = open_game()
@@ -22,8 +19,7 @@ test "the first circle is shown until most of it could have been traced" {
 }
 
 test "hints come one at a time, cost nothing, and stay in their room" {
-  tab = open_game()
-  tab.click("Library")
+  tab = open_room("Library")
   tab.click("Peek at your master's notes")
   expect shows_hint(tab, 40, 52) and not shows_hint(tab, 114, 64)
   expect text_of(tab, ".notice")
@@ -56,22 +52,8 @@ const over_the_desk: List<(Int, Int)> = [
 ]
 
 fn open_needles_maze(inches: u16) -> BrowserTab {
-  layout = Plan {
-    ..maze_room,
-    imps: [Imp { breed: :needle, hole: Cell(8, 30) }],
-    chalk: 10 * inches,
-  }
-
-  tab = open_game()
-  tab.store(:local, "progress", json.object().put("spare_layout", layout).finish())
-  tab.click("Spare Room")
-  tab
-}
-
-fn peek_at_own_dare(tab: BrowserTab) {
-  tab.click("Copy a dare")
-  tab.visit("/#{tab.value("Your dare's link").cut('#').1 else ""}")
-  tab.click("Peek at your friend's notes")
+  imps: List<Imp> = [Imp { breed: :needle, hole: Cell(8, 30) }]
+  open_spare_room(Plan { ..maze_room, imps, chalk: 10 * inches })
 }
 
 // A hint is dashed, so this looks along a stretch of the row.
@@ -86,7 +68,8 @@ test "a hint runs on over the desk that its stroke crossed, so it can be traced 
   set_time_limit(120s)
   tab = open_needles_maze(177)
   draw(tab, over_the_desk)
-  peek_at_own_dare(tab)
+  take_own_dare(tab)
+  tab.click("Peek at your friend's notes")
   expect text_of(tab, "#to-beat") == "To beat: 360 + 252"
   expect shows_hint(tab, 116, 90) and not shows_hint(tab, 126, 30)
   expect 60 < strongest_gold(tab, 113, 90) < strongest_gold(tab, 80, 80) - 60
@@ -100,7 +83,8 @@ test "two strokes that end on the same desk are two hints, with nothing between 
   set_time_limit(120s)
   tab = open_needles_maze(320)
   win_the_garret(tab)
-  peek_at_own_dare(tab)
+  take_own_dare(tab)
+  tab.click("Peek at your friend's notes")
   tab.click("Show hint 2 of 2")
   expect shows_hint(tab, 106, 85) and shows_hint(tab, 126, 85)
   for x in [106, 116, 126] { expect color_on(tab, "#chalk", x, 90).a == 0 }

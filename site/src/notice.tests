@@ -1,13 +1,7 @@
 import test_tabs { BrowserTab, css }
-import ./player { chalk_left, drag, draw, open_game, text_of }
+import ./player { chalk_left, drag, draw, open_game, open_room, text_of }
 
 with test_tabs
-
-fn open_room(title: Str) -> BrowserTab {
-  tab = open_game()
-  tab.click(title)
-  tab
-}
 
 // The warning and the refusal both name this imp, and the chalk and the forecast stay as they were.
 fn expect_sealing(tab: BrowserTab, places: [(Int, Int)], name: Str, reason: Str) {

@@ -1,6 +1,7 @@
 import test_tabs { css, wait }
 import ./player {
-  chalk_left, drag, draw, open_game, shows_chalk, sit_out_the_night, text_of, win_the_garret,
+  chalk_left, drag, draw, open_game, shows_chalk, sit_out_the_night, skip_to_the_verdict,
+  survive_all_but_the_garret, text_of, win_the_garret,
 }
 
 with test_tabs
@@ -72,14 +73,13 @@ test "a saved stroke that can't be read doesn't stop the rest from being swept" 
 test "the apprenticeship ends with the last room that's survived, whichever that is" {
   tab = open_game()
   win_the_garret(tab)
-  for _ in 0..2 { tab.press("b") }
+  skip_to_the_verdict(tab)
   expect not tab.has_text(css(".verdict"), "apprentice no longer")
 
-  others = `["scullery",360],["library",400],["undercroft",361],["glasshouse",500],["study",360]`
-  tab.store(:local, "progress", `{"best_arrivals":[` + others + `]}`)
+  survive_all_but_the_garret(tab)
   wait(200ms)
   win_the_garret(tab)
-  for _ in 0..2 { tab.press("b") }
+  skip_to_the_verdict(tab)
   expect tab.has_text(css(".verdict"), "apprentice no longer") and tab.count(css(".sun")) == 6
 }
 

@@ -1,7 +1,7 @@
 import test_tabs { BrowserTab, css }
 import ./player {
   chalk_left, color_on, drag, draw, open_game, open_maze, open_workbench, pixel_of, point_at,
-  score_in, shows_chalk, text_of,
+  score_in, set_chalk, shows_chalk, shows_gold, take_own_dare, text_of, use_tool,
 }
 
 with test_tabs
@@ -12,16 +12,6 @@ fn open_with_a_wall() -> BrowserTab {
   draw(tab, [(40, 40), (40, 80)])
   tab.click("Thumb")
   tab
-}
-
-fn rub(tab: BrowserTab, x: Int, y: Int) {
-  tab.click("Thumb")
-  draw(tab, [(x, y)])
-}
-
-fn shows_gold(tab: BrowserTab, x: Int, y: Int) -> Bool {
-  color = color_on(tab, "#chalk", x, y)
-  color.a > 150 and color.r > 215 and color.g > 170 and color.b < 150
 }
 
 fn figures_in(tab: BrowserTab) -> Text { "{chalk_left(tab)}, {score_in(tab)}" }
@@ -40,7 +30,7 @@ test "the thumb offers the end of a stroke, and each rub is a step of Undo that'
   tab.pointer_up()
   expect figures_in(tab) == "282.0 inches, 101"
   expect not shows_gold(tab, 40, 78) and not shows_chalk(tab, 40, 78)
-  rub(tab, 40, 40)
+  use_tool(tab, "Thumb", [(40, 40)])
   expect chalk_left(tab) == "287.0 inches"
   for (button, left) in [("Undo", 282), ("Undo", 277), ("Redo", 282), ("Redo", 287)] {
     tab.click(button)
@@ -54,7 +44,7 @@ test "the thumb offers the end of a stroke, and each rub is a step of Undo that'
 test "the thumb acts only where it's lifted, and only on chalk in its reach" {
   set_time_limit(120s)
   tab = open_with_a_wall()
-  rub(tab, 45, 80)
+  use_tool(tab, "Thumb", [(45, 80)])
   expect chalk_left(tab) == "277.0 inches"
   tab.click("Undo")
   expect chalk_left(tab) == "320.0 inches"
@@ -70,12 +60,12 @@ test "a diagonal gives back its longer steps, and a whole stroke its 3 inches to
   tab = open_game()
   draw(tab, [(20, 30), (40, 50)])
   expect chalk_left(tab) == "289.0 inches"
-  rub(tab, 40, 50)
+  use_tool(tab, "Thumb", [(40, 50)])
   expect chalk_left(tab) == "293.2 inches"
   tab.click("Chalk")
   draw(tab, [(40, 70), (40, 74)])
   expect chalk_left(tab) == "286.2 inches"
-  rub(tab, 40, 72)
+  use_tool(tab, "Thumb", [(40, 72)])
   expect chalk_left(tab) == "293.2 inches" and not shows_chalk(tab, 40, 70)
 }
 
@@ -84,11 +74,11 @@ test "the thumb takes from the nearest stroke alone, and from the newest in a ti
   tab = open_game()
   for x in [40, 44] { draw(tab, [(x, 40), (x, 80)]) }
   expect chalk_left(tab) == "234.0 inches"
-  rub(tab, 41, 80)
+  use_tool(tab, "Thumb", [(41, 80)])
   tab.hover("Thumb")
   expect chalk_left(tab) == "238.0 inches" and shows_chalk(tab, 44, 80)
   expect not shows_chalk(tab, 40, 80)
-  rub(tab, 42, 40)
+  use_tool(tab, "Thumb", [(42, 40)])
   tab.hover("Thumb")
   expect chalk_left(tab) == "242.0 inches" and shows_chalk(tab, 40, 40)
   expect not shows_chalk(tab, 44, 40)
@@ -99,7 +89,7 @@ test "a stroke that passes over furniture is still one stroke after a rub" {
   tab = open_game()
   draw(tab, [(100, 26), (140, 26)])
   expect chalk_left(tab) == "299.0 inches"
-  rub(tab, 140, 26)
+  use_tool(tab, "Thumb", [(140, 26)])
   expect chalk_left(tab) == "304.0 inches"
   tab.click("Rag")
   draw(tab, [(102, 26)])
@@ -111,7 +101,7 @@ test "a leftover that's all on furniture is dropped" {
   tab = open_game()
   draw(tab, [(56, 15), (56, 80)])
   expect chalk_left(tab) == "254.0 inches"
-  rub(tab, 56, 18)
+  use_tool(tab, "Thumb", [(56, 18)])
   expect chalk_left(tab) == "260.0 inches"
   expect tab.stored(:local, "progress") is some(saved)
     and saved.contains(`"56,23,` + "8".repeat(57) + `"`)
@@ -120,23 +110,22 @@ test "a leftover that's all on furniture is dropped" {
 test "a rub frees the furniture that its line ran onto, and goes into a dare" {
   set_time_limit(120s)
   tab = open_maze()
-  rub(tab, 126, 32)
+  use_tool(tab, "Thumb", [(126, 32)])
   expect chalk_left(tab) == "144.2 inches" and text_of(tab, ".arrival") == "7:02 am"
   for button in ["Furnish", "Remove"] { tab.click(button) }
   draw(tab, [(115, 25)])
   expect text_of(tab, ".arrival") == "6:16 am"
   for button in ["Undo", "Undo", "Done furnishing"] { tab.click(button) }
-  rub(tab, 126, 33)
+  use_tool(tab, "Thumb", [(126, 33)])
   expect chalk_left(tab) == "145.2 inches" and text_of(tab, ".arrival") == "6:14 am"
-  tab.click("Copy a dare")
-  tab.visit("/#{tab.value("Your dare's link").cut('#').1 else panic("the link has no dare")}")
+  take_own_dare(tab)
   expect text_of(tab, "#to-beat") == "To beat: 360 + 14"
   expect tab.is_visible("Peek at your friend's notes")
 
   // The thumb works in the Guest Room too.
   tab.click("Chalk")
   draw(tab, [(40, 40), (40, 80)])
-  rub(tab, 40, 80)
+  use_tool(tab, "Thumb", [(40, 80)])
   expect chalk_left(tab) == "282.0 inches"
 }
 
@@ -181,8 +170,8 @@ test "a rub in the middle leaves two strokes, and makes no chalk from nothing" {
 test "a nick that costs chalk says so, and is refused once there's too little" {
   set_time_limit(120s)
   tab = open_workbench()
-  tab.type("Inches of chalk", "44")
-  for button in ["Set", "Done furnishing"] { tab.click(button) }
+  set_chalk(tab, "44")
+  tab.click("Done furnishing")
   draw(tab, [(40, 40), (40, 80)])
   tab.click("Thumb")
   drag(tab, [(44, 50)])

@@ -1,5 +1,5 @@
 import test_tabs { BrowserTab, css, wait }
-import ./player { chalk_left, color_on, drag, draw, open_game, text_of, win_the_garret }
+import ./player { chalk_left, color_on, drag, draw, open_game, open_room, text_of, win_the_garret }
 
 with test_tabs
 
@@ -41,16 +41,14 @@ test "a drawing that lasts ends at cockcrow, and leads on to the next room" {
 }
 
 test "the verdict names the imp that came first" {
-  tab = open_game()
-  tab.click("Scullery")
+  tab = open_room("Scullery")
   tab.click("Blow out the candle")
   tab.click("Skip to the end")
   expect tab.has_text(css(".verdict"), "Lummox got to the bed")
 }
 
 test "the verdict names the imp that came first, even if another was due in the same minute" {
-  tab = open_game()
-  tab.click("Study")
+  tab = open_room("Study")
 
   // Lummox now takes 60.8 minutes, and the bottom Grub still takes 60.
   draw(tab, [(132, 28), (132, 46)])

@@ -1,12 +1,11 @@
 // How the page fits windows of different sizes, with a finger as the only way to get about.
-import json
 import random
-import test_tabs { BoundingBox, BrowserTab, css, open_blank_tab, wait }
-import ./player { chalk_left, draw, text_of }
+import test_tabs { BoundingBox, BrowserTab, css, wait }
+import ./player { chalk_left, draw, link_to, open_game, open_spare_room, text_of }
 import ./rules/grid { Cell }
 import ./rules/imp { Imp }
 import ./rules/plan { Plan }
-import ./rules/samples { dare_text, maze_room, maze_strokes }
+import ./rules/samples { maze_room }
 
 with test_tabs
 
@@ -19,21 +18,11 @@ fn Screen.new(tab: BrowserTab, size: (Int, Int)) -> Screen {
   Screen { tab, width: F64(size.0), height: F64(size.1) }
 }
 
-fn open_by_touch() -> BrowserTab {
-  tab = open_blank_tab()
-  tab.add_touch_screen()
-  tab.visit("/")
-  tab.set_frame_rate(5)
-  tab
-}
-
 // A Spare Room with four imps has the tallest panel, and a dare adds the eighth tab.
 fn open_busiest() -> BrowserTab {
   imps = [8, 30, 90, 111].map(y => Imp { breed: :grub, hole: Cell(8, y) })
-  saved = json.object().put("spare_layout", Plan { ..maze_room, imps }).finish()
-  tab = open_by_touch()
-  tab.store(:local, "progress", saved)
-  tab.visit("/#dare={dare_text(maze_room, maze_strokes)}")
+  tab = open_spare_room(Plan { ..maze_room, imps }, has_touch_screen: true)
+  tab.visit(link_to(maze_room))
   tab
 }
 
@@ -84,7 +73,7 @@ fn Screen.reach_and_tap(self, target: Str) {
 
 test "a night can be played on a small phone that's on its side" {
   set_time_limit(120s)
-  tab = open_by_touch()
+  tab = open_game(has_touch_screen: true)
   screen = Screen(tab, small_phones[each(0..small_phones.size)])
   expect screen.shows(css(".stage")) and screen.shows(css(".notice"))
   screen.swipe_to("Blow out the candle")
@@ -182,7 +171,7 @@ test "any upright phone shows the whole room and its clock at night, and lets a 
 }
 
 test "the room is as large as there's space for on a phone either way up, and on a laptop" {
-  tab = open_by_touch()
+  tab = open_game(has_touch_screen: true)
   for (width, height, room_width) in [(390, 800, 377.2), (844, 390, 397.3), (1280, 800, 890.7)] {
     tab.resize(width, height)
     expect tab.bounding_box(css(".stage")).width.is_near(room_width, 0.1)

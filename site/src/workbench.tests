@@ -1,7 +1,8 @@
 import test_tabs { BrowserTab, css, wait }
 import ./player {
-  chalk_left, color_on, drag, draw, open_game, open_maze, open_workbench, pixel_of, point_at,
-  put_down, score_in, shows_chalk, sit_out_the_night, text_of,
+  add_hole, chalk_left, color_on, drag, draw, open_game, open_maze, open_workbench, pixel_of,
+  point_at, put_down, score_in, set_chalk, shows_chalk, shows_red, sit_out_the_night, text_of,
+  use_tool,
 }
 
 with test_tabs
@@ -9,28 +10,7 @@ with test_tabs
 const seals_grub = "Refused: that would seal Grub out. Leave a gap 5 inches wide."
 const overlap = "Refused: two things would share the same bit of floor."
 
-fn add_hole(tab: BrowserTab, breed: Str, x: Int, y: Int) {
-  tab.click("Mousehole")
-  tab.type("Breed of imp", breed)
-  draw(tab, [(x, y)])
-}
-
-fn use_tool(tab: BrowserTab, tool: Str, places: [(Int, Int)]) {
-  tab.click(tool)
-  draw(tab, places)
-}
-
-fn set_chalk(tab: BrowserTab, inches: Str) {
-  tab.type("Inches of chalk", inches)
-  tab.click("Set")
-}
-
 fn warning(tab: BrowserTab) -> Text { text_of(tab, ".alarming") }
-
-fn shows_red(tab: BrowserTab, x: Int, y: Int) -> Bool {
-  color = color_on(tab, "#chalk", x, y)
-  color.r > 150 and color.r > color.g + 70
-}
 
 test "furniture and mouseholes change the score, unless they'd seal an imp out" {
   set_time_limit(120s)
