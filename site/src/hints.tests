@@ -6,7 +6,7 @@ import ./player {
 import ./rules/grid { Cell }
 import ./rules/imp { Imp }
 import ./rules/plan { Plan }
-import ./rules/samples { maze_room }
+import ./rules/samples { maze_room, maze_walls }
 
 with test_tabs
 
@@ -47,9 +47,8 @@ test "the master's hints cross furniture too, and only show there while they're 
   expect shows_chalk(tab, 65, 21) and color_on(tab, "#chalk", 52, 21).a == 0
 }
 
-const over_the_desk: List<(Int, Int)> = [
-  (56, 15), (56, 80), (106, 80), (106, 90), (126, 90), (126, 30),
-]
+// The maze as one stroke.
+const over_the_desk = maze_walls[0] + maze_walls[1]
 
 fn open_needles_maze(inches: u16) -> BrowserTab {
   imps: List<Imp> = [Imp { breed: :needle, hole: Cell(8, 30) }]

@@ -2,7 +2,7 @@
 import json
 import test_tabs { BrowserTab, TestColor, css, open_blank_tab }
 import ./rules/plan { Plan }
-import ./rules/samples { dare_text, maze_strokes }
+import ./rules/samples { dare_text, maze_strokes, maze_walls }
 
 // Opening the game.
 
@@ -77,10 +77,8 @@ pub fn use_tool(tab: BrowserTab, tool: Str, places: [(Int, Int)]) {
   draw(tab, places)
 }
 
-// Grub has to go under the first wall and the desk, over the top of the second, and back down.
 pub fn win_the_garret(tab: BrowserTab) {
-  draw(tab, [(56, 15), (56, 80), (106, 80), (106, 90)])
-  draw(tab, [(126, 90), (126, 30)])
+  for wall in maze_walls { draw(tab, wall) }
 }
 
 // Furnishing.

@@ -83,20 +83,6 @@ test "the apprenticeship ends with the last room that's survived, whichever that
   expect tab.has_text(css(".verdict"), "apprentice no longer") and tab.count(css(".sun")) == 6
 }
 
-test "what an earlier version of the page saved is still read" {
-  tab = open_game()
-  drawings = `"drawings":[["garret","40,40,888"],["library","60,70,6666666666 60,76,"]]`
-  tab.store(
-    :local,
-    "progress",
-    `{"level":"library",` + drawings + `,"best_arrivals":[["library",400]]}`,
-  )
-  tab.reload()
-  expect chalk_left(tab) == "144.0 inches" and text_of(tab, "#best") == "Best: 360 + 40"
-  tab.click("Garret")
-  expect chalk_left(tab) == "314.0 inches" and tab.count(css("#best")) == 0
-}
-
 test "a night that's given up sets no best, and one that's watched to its end does" {
   set_time_limit(120s)
   tab = open_game()
@@ -227,9 +213,9 @@ test "saved text that isn't JSON gives a fresh start" {
   expect chalk_left(tab) == "317.0 inches" and tab.stored(:local, "progress.unread") == cut_short
 }
 
-test "a save from before the Spare Room opens, and the Spare Room is bare" {
+test "a save from before the Spare Room is still read, and the Spare Room is bare" {
   tab = open_game()
-  drawings = `"drawings":[["library","60,70,6666666666 60,76,"]]`
+  drawings = `"drawings":[["garret","40,40,888"],["library","60,70,6666666666 60,76,"]]`
   tab.store(
     :local,
     "progress",
@@ -239,6 +225,8 @@ test "a save from before the Spare Room opens, and the Spare Room is bare" {
   expect chalk_left(tab) == "144.0 inches" and text_of(tab, "#best") == "Best: 360 + 40"
   expect tab.count(css("[role=tab]")) == 7 and tab.is_visible("Peek at your master's notes")
   expect not tab.is_visible("Furnish")
+  tab.click("Garret")
+  expect chalk_left(tab) == "314.0 inches" and tab.count(css("#best")) == 0
   tab.click("Spare Room")
   expect tab.is_visible("Furnish")
   expect text_of(tab, "#score") == "88 of 360 minutes" and chalk_left(tab) == "320.0 inches"

@@ -1,5 +1,6 @@
 import test_tabs { BrowserTab, css, wait }
 import ./player { chalk_left, color_on, drag, draw, open_game, open_room, text_of, win_the_garret }
+import ./rules/samples { maze_strokes }
 
 with test_tabs
 
@@ -110,8 +111,7 @@ test "a double click does what one click does, wherever its second half lands" {
   )
 
   // The Garret is won, and the Scullery has a dot that a stray click could sweep.
-  walls = "56,15,{"8".repeat(65)}{"6".repeat(50)}{"8".repeat(10)} 126,90,{"2".repeat(60)}"
-  saved = `{"drawings":[["scullery","110,60,"],["garret","` + walls + `"]]}`
+  saved = `{"drawings":[["scullery","110,60,"],["garret","` + maze_strokes + `"]]}`
   var outcomes = List<(Text, Text, Text?)>()
   for is_double in [false, true] {
     tab.store(:local, "progress", saved, is_heard: false)

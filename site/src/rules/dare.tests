@@ -1,9 +1,22 @@
 import ./plan { Plan }
 import ./samples { dare_text, maze, maze_room, maze_strokes, piece, room_with }
 
+// This was copied from the game, and players hold links like it, so it has to go on opening.
+const copied_maze = [
+  "eyJsYXlvdXQiOnsiYmVkIjp7ImxlZnQiOjcwLCJ0b3AiOjQ2LCJ3aWR0aCI6MjAsImhlaWdodCI6Mjh9LCJmdXJuaXR1",
+  "cmUiOlt7ImtpbmQiOiJ3YXJkcm9iZSIsImFyZWEiOnsibGVmdCI6MzAsInRvcCI6NCwid2lkdGgiOjMwLCJoZWlnaHQi",
+  "OjE0fX0seyJraW5kIjoiY2hlc3QiLCJhcmVhIjp7ImxlZnQiOjEwOCwidG9wIjoyMCwid2lkdGgiOjIyLCJoZWlnaHQi",
+  "OjEzfX0seyJraW5kIjoiZGVzayIsImFyZWEiOnsibGVmdCI6MTA0LCJ0b3AiOjg4LCJ3aWR0aCI6MzAsImhlaWdodCI6",
+  "MTZ9fV0sImltcHMiOlt7ImJyZWVkIjoiZ3J1YiIsImhvbGUiOnsieCI6OCwieSI6NjB9fV0sImNoYWxrIjozMjAwfSwi",
+  "c3Ryb2tlcyI6IjU2LDE1LDg4ODg4ODg4ODg4ODg4ODg4ODg4ODg4ODg4ODg4ODg4ODg4ODg4ODg4ODg4ODg4ODg4ODg4",
+  "ODg4ODg4ODg4ODg5NjY2NjY2NjY2NjY2NjY2NjY2NjY2NjY2NjY2NjY2NjY2NjY2NjY2NjY2NjY2NjY2OTg4ODg4ODg4",
+  "OCAxMjYsOTAsMjIyMjIyMjIyMjIyMjIyMjIyMjIyMjIyMjIyMjIyMjIyMjIyMjIyMjIyMjIyMjIyMjIyMjIyMjIyMjIy",
+  "In0",
+].join("")
+
 test "a dare reads back with its layout and its time" {
   text = write_dare(Dare(maze()))
-  expect text == dare_text(maze_room, maze_strokes)
+  expect text == copied_maze and text == dare_text(maze_room, maze_strokes)
   dare = read_dare(text) else panic("smudged")
   expect dare.layout == maze_room and dare.senders_drawing()?.routes == maze().routes
 }

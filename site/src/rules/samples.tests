@@ -5,6 +5,7 @@ import ../plans { bare_room }
 import ./drawing { Drawing }
 import ./grid { Area, Cell }
 import ./imp { Imp }
+import ./notation { write_drawing }
 import ./plan { Kind, Piece, Plan }
 import ./route { Route }
 import ./trail { trail_through }
@@ -38,16 +39,24 @@ pub const maze_room = room_with([
   piece(:desk, 104, 88, 30, 16),
 ])
 
+// The corners of two strokes that last until dawn, in the Garret or in `maze_room`. Grub has to go
+// under the first and the desk, over the top of the second, and back down.
+pub const maze_walls: List<List<(Int, Int)>> = [
+  [(56, 15), (56, 80), (106, 80), (106, 90)],
+  [(126, 90), (126, 30)],
+]
+
 // This leaves 140.2 inches, and Grub is due at 7:02 am.
 pub fn maze() -> Drawing {
   var drawing = Drawing(maze_room)
-  drawing.draw(trail_through([Cell(56, 15), Cell(56, 80), Cell(106, 80), Cell(106, 90)]))
-  drawing.draw(trail_through([Cell(126, 90), Cell(126, 30)]))
+  for wall in maze_walls {
+    drawing.draw(trail_through(wall.map(((x, y)) => Cell(x, y))))
+  }
+
   drawing
 }
 
-pub const maze_strokes =
-  "56,15,{"8".repeat(64)}9{"6".repeat(48)}9{"8".repeat(9)} 126,90,{"2".repeat(60)}"
+pub const maze_strokes = write_drawing(maze())
 
 // A well-formed dare, which needn't keep the rules.
 pub fn dare_text(layout: Plan, strokes: Str) -> Text {
