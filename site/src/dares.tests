@@ -1,8 +1,8 @@
 import test_tabs { BrowserTab, css, wait }
 import ./player {
   chalk_left, color_on, drag, draw, link_to, open_game, open_maze, open_workbench, put_down,
-  score_in, sit_out_the_night, skip_to_the_verdict, survive_all_but_the_garret, text_of,
-  win_the_garret,
+  score_in, sit_out_the_night, skip_to_the_verdict, survive_all_but_the_garret, take_own_dare,
+  text_of, win_the_garret,
 }
 import ./rules/plan { Plan }
 import ./rules/samples { maze_room, maze_strokes, piece, room_with }
@@ -51,6 +51,20 @@ test "a friend plays a dare and beats it, and their own Spare Room is left alone
   tab.click("Spare Room")
   tab.reload()
   expect score_in(tab) == "92" and tab.count(css("#to-beat")) == 0
+}
+
+test "the Guest Room keeps its time to beat through a sweep, a look at another room and an Undo" {
+  set_time_limit(120s)
+  tab = open_maze()
+  tab.click("Copy a dare")
+  expect text_of(tab, ".own-room small") == "Copied. Send it to a friend."
+  take_own_dare(tab)
+  draw(tab, [(40, 40), (40, 80)])
+  tab.click("Sweep")
+  expect chalk_left(tab) == "320.0 inches" and text_of(tab, "#to-beat") == "To beat: 360 + 62"
+  for button in ["Garret", "Guest Room", "Undo"] { tab.click(button) }
+  expect chalk_left(tab) == "277.0 inches" and score_in(tab) == "106"
+  expect text_of(tab, "#to-beat") == "To beat: 360 + 62"
 }
 
 test "the same dare keeps the Guest Room, a smudged one changes nothing, and another replaces it" {

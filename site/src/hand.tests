@@ -56,6 +56,16 @@ test "scribbling on the quilt costs nothing" {
   expect chalk_left(tab) == "320.0 inches"
 }
 
+test "a right click draws nothing and refuses nothing, on the floor or on the bed" {
+  tab = open_game()
+  for (x, y) in [(40, 40), (80, 60)] {
+    point_at(tab, x, y)
+    tab.right_click(css(".stage"))
+    expect chalk_left(tab) == "320.0 inches"
+    expect text_of(tab, ".notice").starts_with("Your first night.")
+  }
+}
+
 test "a stroke that's dragged out of the room ends at the wall" {
   tab = open_game()
   draw(tab, [(145, 60), (175, 60)])

@@ -18,6 +18,19 @@ test "the first circle is shown until most of it could have been traced" {
   expect not shows_hint(tab, 80, 35)
 }
 
+test "the first circle counts as a hint that's been shown, and stays when the rest are hidden" {
+  set_time_limit(120s)
+  tab = open_game()
+  for button in ["Peek at your master's notes", "Show hint 3 of 4", "Show hint 4 of 4"] {
+    tab.click(button)
+  }
+
+  expect shows_hint(tab, 126, 60)
+  tab.click("Hide the hints")
+  expect shows_hint(tab, 80, 35) and color_on(tab, "#chalk", 126, 60).a == 0
+  expect tab.is_visible("Peek at your master's notes")
+}
+
 test "hints come one at a time, cost nothing, and stay in their room" {
   tab = open_room("Library")
   tab.click("Peek at your master's notes")

@@ -204,6 +204,18 @@ test "saved entries that can't be read are passed over, and the rest are kept" {
   expect chalk_left(tab) == "144.0 inches" and text_of(tab, "#best") == "Best: 360 + 40"
 }
 
+test "the last entry that can be read counts, and the next save keeps the text that it replaces" {
+  tab = open_game()
+  drawings = `"drawings":[["garret","20,30,"],["garret","40,40,8888888888"],["garret",7]]`
+  bests = `"best_arrivals":[["garret",100],["garret",90],["garret",-1]]`
+  damaged = "\{{drawings},{bests}}"
+  tab.store(:local, "progress", damaged)
+  tab.reload()
+  expect chalk_left(tab) == "307.0 inches" and text_of(tab, "#best") == "Best: 90"
+  draw(tab, [(20, 20)])
+  expect chalk_left(tab) == "304.0 inches" and tab.stored(:local, "progress.replaced") == damaged
+}
+
 test "saved text that isn't JSON gives a fresh start" {
   tab = open_game()
   cut_short = `{"level":"library","drawings":[["garret","40,40,888"]]`

@@ -167,6 +167,23 @@ test "a rub in the middle leaves two strokes, and makes no chalk from nothing" {
   }
 }
 
+test "a rub where a stroke crosses itself leaves three strokes, which are saved apart" {
+  set_time_limit(120s)
+  tab = open_game()
+  draw(tab, [(20, 40), (50, 40), (50, 55), (35, 55), (35, 25)])
+  expect chalk_left(tab) == "228.8 inches"
+  tab.click("Thumb")
+  point_at(tab, 35, 40)
+  expect text_of(tab, ".notice") == "Rub out this bit to get back 14.0 inches of chalk."
+  draw(tab, [(35, 40)])
+  expect chalk_left(tab) == "242.8 inches"
+  tab.reload()
+  for (place, left) in [((25, 40), "255.8"), ((50, 50), "307.0"), ((35, 28), "320.0")] {
+    use_tool(tab, "Rag", [place])
+    expect chalk_left(tab) == "{left} inches"
+  }
+}
+
 test "a nick that costs chalk says so, and is refused once there's too little" {
   set_time_limit(120s)
   tab = open_workbench()

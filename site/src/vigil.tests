@@ -1,6 +1,9 @@
 import test_tabs { BrowserTab, css, wait }
-import ./player { chalk_left, color_on, drag, draw, open_game, open_room, text_of, win_the_garret }
-import ./rules/samples { maze_strokes }
+import ./player {
+  chalk_left, color_on, drag, draw, open_game, open_room, score_in, skip_to_the_verdict, text_of,
+  win_the_garret,
+}
+import ./rules/samples { maze_strokes, maze_walls }
 
 with test_tabs
 
@@ -41,6 +44,32 @@ test "a drawing that lasts ends at cockcrow, and leads on to the next room" {
   expect chalk_left(tab) == "220.0 inches" and tab.is_visible("Blow out the candle")
 }
 
+test "an imp that's due on the stroke of six is too late" {
+  set_time_limit(120s)
+  tab = open_game()
+  draw(tab, maze_walls[0])
+  draw(tab, [(126, 90), (126, 45)])
+  expect chalk_left(tab) == "152.2 inches" and text_of(tab, ".arrival") == "6:00 am"
+  tab.click("Blow out the candle")
+  expect text_of(tab, ".notice") == "The candle is out. It's all up to the chalk now."
+  tab.click("Skip to the end")
+  expect text_of(tab, ".verdict h3") == "Cock-a-doodle-doo!"
+  expect text_of(tab, ".verdict p")
+    == "Your drawing used up all 360 minutes. The sun turned the imps to stone, with 0 minutes to spare."
+  expect text_of(tab, "#best") == "Best: 360" and tab.is_visible("Garret (survived)")
+}
+
+test "an imp that's due a minute before six pinches the apprentice" {
+  set_time_limit(120s)
+  tab = open_game()
+  draw(tab, maze_walls[0])
+  draw(tab, [(125, 90), (125, 45)])
+  skip_to_the_verdict(tab)
+  expect text_of(tab, ".verdict h3") == "Pinched!"
+  expect text_of(tab, ".verdict p") == "Grub got to the bed at 5:59 am, 1 minute short of dawn."
+  expect text_of(tab, "#best") == "Best: 359" and tab.count(css(".sun")) == 0
+}
+
 test "the verdict names the imp that came first" {
   tab = open_room("Scullery")
   tab.click("Blow out the candle")
@@ -70,6 +99,19 @@ test "nothing can be drawn in the dark, not even the end of a stroke" {
   tab.press("escape")
   draw(tab, [(50, 40), (50, 80)])
   expect chalk_left(tab) == "277.0 inches"
+}
+
+test "Undo in the night lights the candle again, takes the stroke back and sets no best" {
+  set_time_limit(120s)
+  tab = open_game()
+  draw(tab, [(40, 40), (40, 80)])
+  tab.click("Blow out the candle")
+  wait(1s)
+  tab.press("ctrl+z")
+  expect tab.is_visible("Blow out the candle") and not tab.is_visible(css(".clock"))
+  expect chalk_left(tab) == "320.0 inches" and tab.count(css("#best")) == 0
+  tab.press("ctrl+shift+z")
+  expect chalk_left(tab) == "277.0 inches" and score_in(tab) == "106"
 }
 
 test "leaving the room ends its night" {

@@ -12,6 +12,26 @@ const overlap = "Refused: two things would share the same bit of floor."
 
 fn warning(tab: BrowserTab) -> Text { text_of(tab, ".alarming") }
 
+fn tool_in_hand(tab: BrowserTab) -> Text { text_of(tab, ".tool[aria-pressed=true]") }
+
+test "each furnishing tool says how it's used, and choosing from a list takes up its tool" {
+  set_time_limit(120s)
+  tab = open_workbench()
+  expect text_of(tab, ".notice") == "Drag from one corner to the other to put down a wardrobe."
+  tab.type("Breed of imp", "Lummox")
+  expect tool_in_hand(tab) == "Mousehole"
+  expect text_of(tab, ".notice") == "Press near a wall to give Lummox a mousehole there."
+  tab.type("Kind of furniture", "Fern")
+  expect tool_in_hand(tab) == "Put down"
+  expect text_of(tab, ".notice") == "Drag from one corner to the other to put down a fern."
+  tab.click("Move")
+  expect text_of(tab, ".notice") == "Drag a piece or the bed to move it."
+  tab.click("Remove")
+  expect text_of(tab, ".notice") == "Press a piece or a mousehole to remove it."
+  for room in ["Garret", "Spare Room"] { tab.click(room) }
+  expect tool_in_hand(tab) == "Chalk"
+}
+
 test "furniture and mouseholes change the score, unless they'd seal an imp out" {
   set_time_limit(120s)
   tab = open_workbench()
