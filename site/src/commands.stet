@@ -40,8 +40,8 @@ pub fn run(order: Order) {
   if order != :go_on { vigil.relight() }
   match order {
     :pick_up(tool) => hand.pick_up(tool)
-    :undo => game.step_back()
-    :redo => game.step_forward()
+    :undo => game.undo()
+    :redo => game.redo()
     :sweep => game.sweep()
     :furnish(change) => game.furnish(change)
     :hint => hints.ask()

@@ -37,18 +37,25 @@ task follow_other_tabs {
   follow_the_ledger()
 }
 
+// Takes the saved floor in place of this one, if they differ, and starts Undo afresh.
 fn follow_the_ledger() {
-  if @saved != @visit.floor.entry() { @visit = visit_to(or_garret(@level)) }
+  if not progress.ledger.holds(@visit.floor) { @visit = visit_to(or_garret(@level)) }
 }
 
-// A tab that was busy or asleep may not have heard of another's save. Returns true if that has
-// changed this room, in which case Undo starts afresh.
-fn catch_up() -> ignorable Bool {
+// What another tab has saved in this room, unknown to this one.
+type News = nothing | other_floor | other_dare
+
+// A tab that was busy or asleep may not have heard of another's save, so each change to the floor
+// begins with this. News is a change in the save, and not a difference from the floor, or a save
+// with a garbled stroke would be news for ever.
+fn catch_up() -> ignorable News {
   known = @saved
   progress.read_again()
-  if @saved == known { return false }
-  @visit = visit_to(or_garret(@level))
-  true
+  if @saved == known { return :nothing }
+  news: News = if @saved.dare == known.dare { :other_floor } else { :other_dare }
+  forget_refusal()
+  follow_the_ledger()
+  news
 }
 
 // The Guest Room goes if its saved dare is lost.
@@ -81,52 +88,55 @@ pub fn take_up(sent: Dare) {
   progress.keep_level(:guest)
 }
 
-pub fn draw(trail: Trail) {
-  dared = copy @dare
-  catch_up()
+pub fn forget_refusal() { @visit.forget_refusal() }
 
-  // A stroke that was meant for one dare is no use in another.
-  if @dare != dared { return }
+// A stroke can go on another tab's floor, but one that was meant for one dare is no use in another.
+pub fn draw(trail: Trail) {
+  if catch_up() == :other_dare { return }
   @visit.draw(trail)
-  if @visit.refusal is none { save() } else { sound.thud() }
+  save_or_thud()
 }
 
-// A change names the very thing that it moves or removes, so it can't take one that's unseen.
+// A change names the very thing that it moves or removes, so it can go on any floor.
 pub fn furnish(change: Change) {
   catch_up()
   @visit.furnish(change)
-  if @visit.refusal is none { save() } else { sound.thud() }
+  save_or_thud()
 }
 
-pub fn forget_refusal() { @visit.forget_refusal() }
+// The rest stop at any news. The rag, the thumb and a sweep mustn't take a stroke that the player
+// hasn't seen, and another tab's floor has nothing to undo or redo.
 
-// The rag, the thumb and a sweep mustn't take a stroke that the player hasn't seen.
 pub fn erase(index: Int) {
-  if catch_up() { return }
+  if catch_up() != :nothing { return }
   @visit.erase(index)
   save()
 }
 
 pub fn rub(place: Cell) {
-  if catch_up() { return }
+  if catch_up() != :nothing { return }
   @visit.rub(place)
-  if @visit.refusal is none { save() } else { sound.thud() }
+  save_or_thud()
 }
 
 pub fn sweep() {
-  if catch_up() { return }
+  if catch_up() != :nothing { return }
   @visit.sweep()
   save()
 }
 
-pub fn step_back() {
-  catch_up()
+pub fn undo() {
+  if catch_up() != :nothing { return }
   if @visit.undo() { save() }
 }
 
-pub fn step_forward() {
-  catch_up()
+pub fn redo() {
+  if catch_up() != :nothing { return }
   if @visit.redo() { save() }
+}
+
+fn save_or_thud() {
+  if @visit.refusal is none { save() } else { sound.thud() }
 }
 
 fn save() { progress.keep_floor(@visit.floor) }

@@ -70,6 +70,18 @@ test "a saved stroke that can't be read doesn't stop the rest from being swept" 
   expect chalk_left(tab) == "320.0 inches"
 }
 
+test "a tab that finds that another has mended its save drops its refusal, and can then sweep" {
+  tab = open_game()
+  tab.store(:local, "progress", `{"drawings":[["garret","nonsense 40,40,888"]]}`)
+  draw(tab, [(80, 60)])
+  expect text_of(tab, ".alarming") == "Chalk only takes on bare floor."
+  tab.store(:local, "progress", `{"drawings":[["garret","40,40,888"]]}`, is_heard: false)
+  for left in ["314.0 inches", "320.0 inches"] {
+    tab.click("Sweep")
+    expect chalk_left(tab) == left and tab.count(css(".alarming")) == 0
+  }
+}
+
 test "the apprenticeship ends with the last room that's survived, whichever that is" {
   tab = open_game()
   win_the_garret(tab)

@@ -21,7 +21,7 @@ pub fn House.leave(edit self, take visit: Visit) {
 // Goes on with the last visit to this room, unless another tab has changed it since.
 pub fn House.enter(edit self, level: Level, ledger: Ledger) -> Visit {
   claim result.floor.level == level and result.refusal is none
-  claim if (old @visits).get(level) is some(last) and is_saved(last, ledger) {
+  claim if (old @visits).get(level) is some(last) and ledger.holds(last.floor) {
     resumes(result, last)
   } else {
     result.floor == ledger.floor_in(level)
@@ -31,12 +31,8 @@ pub fn House.enter(edit self, level: Level, ledger: Ledger) -> Visit {
 
   claim @differs_only_in(level, old self)
 
-  if @visits.swap_remove(level) is some(last) and is_saved(last, ledger) { return last }
+  if @visits.swap_remove(level) is some(last) and ledger.holds(last.floor) { return last }
   Visit(ledger.floor_in(level))
-}
-
-fn is_saved(visit: Visit, ledger: Ledger) -> Bool {
-  ledger.entry_in(visit.floor.level) == visit.floor.entry()
 }
 
 // The drawing is the same, and so is all that Undo and Redo would do.

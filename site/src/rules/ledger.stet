@@ -123,6 +123,9 @@ pub fn Ledger.entry_in(self, level: Level) -> Entry {
   Entry { plan: @plan_in(level), strokes: @text_in(level), dare: @dare_in(level) }
 }
 
+// This is false once another tab, or a new dare, has changed what's saved for the floor's room.
+pub fn Ledger.holds(self, floor: Floor) -> Bool { @entry_in(floor.level) == floor.entry() }
+
 pub fn Ledger.floor_in(self, level: Level) -> Floor {
   claim result.level == level
 
