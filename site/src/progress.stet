@@ -3,7 +3,8 @@ import storage
 import ./level { Level }
 import ./rules/dare { Dare }
 import ./rules/floor { Floor }
-import ./rules/ledger { Ledger, read_ledger }
+import ./rules/ledger { Ledger }
+import ./rules/salvage { read_ledger }
 
 live saved = storage.slot("progress", Ledger(), from_text: read_ledger)
 

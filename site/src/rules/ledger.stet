@@ -6,18 +6,18 @@ import ./dare { Dare }
 import ./floor { Entry, Floor }
 import ./layout { Layout, is_same_layout }
 import ./night { dawn, first_arrival }
-import ./notation { read_drawing, read_whole_drawing, without_garbled_strokes, write_drawing }
+import ./notation { read_drawing, write_drawing }
 import ./plan { Plan }
 
 pub type Ledger {
   pub readonly level: Level = :garret,
-  drawings: Map<Level, Text> = Map(),
-  best_arrivals: Map<Level, Int> = Map(),
-  spare_layout: Layout? = none,
+  pub readonly drawings: Map<Level, Text> = Map(),
+  pub readonly best_arrivals: Map<Level, Int> = Map(),
+  pub readonly spare_layout: Layout? = none,
 
   // The layout that earned the Spare Room's best.
-  best_layout: Layout? = none,
-  dare: Dare? = none,
+  pub readonly best_layout: Layout? = none,
+  pub readonly dare: Dare? = none,
 }
   // In the six lessons, a room's best never falls, and is never forgotten.
   claim every method { @keeps_the_bests_of(old self) }
@@ -41,53 +41,20 @@ spec fn Ledger.differs_only_in(self, level: Level, earlier: Ledger) -> Bool {
 
 pub fn Ledger.new() -> Ledger { Ledger {} }
 
-// The text may have been changed by anyone. This is none if it isn't a JSON object.
-pub fn read_ledger(text: Str) -> Ledger? {
-  var ledger = try decode(text)
-  strokes = without_garbled_strokes(ledger.text_in(:spare))
-  if ledger.spare_layout is some(layout) and read_whole_drawing(layout, strokes) is none {
-    ledger.spare_layout = none
-  }
-
-  if ledger.dare is some(dare) and dare.senders_drawing() is none { ledger.dare = none }
-  ledger
+pub fn Ledger.from_parts(
+  level: Level,
+  take drawings: Map<Level, Text>,
+  take best_arrivals: Map<Level, Int>,
+  take spare_layout: Layout? = none,
+  take best_layout: Layout? = none,
+  take dare: Dare? = none,
+) -> Ledger {
+  Ledger { level, drawings, best_arrivals, spare_layout, best_layout, dare }
 }
 
-fn decode(text: Str) -> Ledger? {
-  whole = json.try_decode<Ledger>(text) else return salvage(text)
-  if whole.best_arrivals.values().all(is_a_best) { whole } else { salvage(text) }
-}
+pub fn Ledger.pass_over_spare_layout(edit self) { @spare_layout = none }
 
-fn is_a_best(minutes: Int) -> Bool { minutes >= 0 }
-
-// Reads each entry by itself, and passes over those that can't be read.
-fn salvage(text: Str) -> Ledger? {
-  options = json.Options { allow_duplicates: true, keep_deeper_raw: true }
-  saved = json.parse_with(text, options) catch _ { return none }
-  if saved.root().as_object() is none { return none }
-  Ledger {
-    level: saved.at("level").decode<Level>() catch _ { :garret },
-    drawings: readable_entries<Text>(saved.at("drawings"), _ => true),
-    best_arrivals: readable_entries<Int>(saved.at("best_arrivals"), is_a_best),
-    spare_layout: readable<Layout>(saved.at("spare_layout")),
-    best_layout: readable<Layout>(saved.at("best_layout")),
-    dare: readable<Dare>(saved.at("dare")),
-  }
-}
-
-fn readable<T: Json + Owned>(node: json.Node) -> T? {
-  node.decode<T>() catch _ { return none }
-}
-
-fn readable_entries<T: Json + Owned>(list: json.Node, is_valid: fn(T) -> Bool) -> Map<Level, T> {
-  var entries = Map<Level, T>()
-  for item in list.as_list() else json.no_items {
-    (level, value) = item.decode<(Level, T)>() catch _ { continue }
-    if is_valid(value) { entries[level] = value }
-  }
-
-  entries
-}
+pub fn Ledger.pass_over_dare(edit self) { @dare = none }
 
 // This is none for a room that hasn't been furnished, or whose layout was passed over.
 fn Ledger.layout_in(self, level: Level) -> Layout? {

@@ -1,10 +1,13 @@
-// Rooms that are plain enough to work out by hand.
+// Rooms, drawings and saves that the tests share, which are plain enough to work out by hand.
 import codec
 import json
+import ../level { Level }
 import ../plans { bare_room }
 import ./drawing { Drawing }
+import ./floor { Floor }
 import ./grid { Area, Cell }
 import ./imp { Imp }
+import ./ledger { Ledger }
 import ./notation { write_drawing }
 import ./plan { Kind, Piece, Plan }
 import ./route { Route }
@@ -61,4 +64,20 @@ pub const maze_strokes = write_drawing(maze())
 // A well-formed dare, which needn't keep the rules.
 pub fn dare_text(layout: Plan, strokes: Str) -> Text {
   codec.base64_url(json.object().put("layout", layout).put("strokes", strokes).finish())
+}
+
+// Each room comes with its drawing and its best.
+pub fn ledger_of(level: Level, rooms: [(Level, Text, u16)]) -> Ledger {
+  Ledger.from_parts(
+    level,
+    Map.of(rooms, ((room, drawing, _)) => (room, drawing)),
+    Map.of(rooms, ((room, _, best)) => (room, Int(best))),
+  )
+}
+
+pub fn ledger_with_the_maze() -> Ledger {
+  var ledger = ledger_of(:spare, [(:library, "60,76,", 400)])
+  ledger.keep_floor(Floor(:spare, maze()))
+  ledger.keep_night(Floor(:spare, maze()))
+  ledger
 }
