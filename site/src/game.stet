@@ -60,7 +60,7 @@ fn catch_up() -> ignorable News {
 
 // The Guest Room goes if its saved dare is lost.
 fn or_garret(room: Level) -> Level {
-  if progress.ledger.has_room(room) { room } else { :garret }
+  if progress.ledger.can_enter(room) { room } else { :garret }
 }
 
 fn visit_to(room: Level) -> Visit {
@@ -73,7 +73,7 @@ fn visit_to(room: Level) -> Visit {
 pub fn enter(next: Level) {
   if next == @level { return }
   progress.read_again()
-  if not progress.ledger.has_room(next) { return }
+  if not progress.ledger.can_enter(next) { return }
   entered = @house.enter(next, progress.ledger)
   @house.leave(replace(edit @visit, entered))
   progress.keep_level(next)

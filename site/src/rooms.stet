@@ -10,7 +10,7 @@ pub view Rooms() {
   <tabs.Tabs
     id="rooms"
     aria-label="Rooms"
-    items={Level.all.filter(level => progress.ledger.has_room(level))}
+    items={Level.all.filter(level => progress.ledger.can_enter(level))}
     selected={game.level}
     on.select={run(:enter(value))}
   >

@@ -56,38 +56,64 @@ pub fn Ledger.pass_over_spare_layout(edit self) { @spare_layout = none }
 
 pub fn Ledger.pass_over_dare(edit self) { @dare = none }
 
-// This is none for a room that hasn't been furnished, or whose layout was passed over.
-fn Ledger.layout_in(self, level: Level) -> Layout? {
-  if level == :spare { @spare_layout } else { @dare_in(level)?.layout }
+// All that's kept for one room.
+data Record {
+  plan: Plan,
+  strokes: Text = "",
+  dare: Dare? = none,
+  best: Int? = none,
+  can_be_entered: Bool = true,
+
+  // Such a room's drawing and best are each saved with their layout, and only count in that one.
+  keeps_layouts: Bool = false,
+  best_layout: Layout? = none,
 }
 
-fn Ledger.dare_in(self, level: Level) -> Dare? {
-  if level == :guest { @dare } else { none }
+// What each kind of room keeps. Showing a room and saving it both go by this.
+fn Ledger.record_of(self, level: Level) -> Record {
+  claim level.admits(result.plan)
+
+  (strokes, best) = (@drawings.get(level) else "", @best_arrivals.get(level))
+  match level {
+    // The Spare Room is bare until it has a layout, and a drawing is passed over with its layout.
+    :spare => Record {
+      plan: @spare_layout else plan_of(level),
+      strokes: if @spare_layout is none { "" } else { strokes },
+      best,
+      keeps_layouts: true,
+      best_layout: @best_layout,
+    }
+
+    // The Guest Room has its dare's layout, and there's no such room without one.
+    :guest => match @dare {
+      some(dare) => Record { plan: dare.layout, strokes, dare, best }
+      none => Record { plan: plan_of(level), can_be_entered: false }
+    }
+
+    // Each of the six lessons has a plan that never changes.
+    else => Record { plan: plan_of(level), strokes, best }
+  }
 }
 
-// There's no Guest Room without a dare.
-pub fn Ledger.has_room(self, level: Level) -> Bool { level != :guest or @dare is not none }
+// The best that the room would show if it had this plan.
+fn Record.best_with_plan(self, plan: Plan) -> Int? {
+  if @keeps_layouts and not is_same_layout(try @best_layout, plan) { return none }
+  @best
+}
+
+pub fn Ledger.can_enter(self, level: Level) -> Bool { @record_of(level).can_be_entered }
 
 // This is false once another dare has taken the place of the floor's.
-fn Ledger.has_place_for(self, floor: Floor) -> Bool {
+fn Ledger.accepts(self, floor: Floor) -> Bool {
   claim result == (floor.level != :guest or (@dare is not none and floor.dare == @dare))
 
-  @has_room(floor.level) and floor.dare == @dare_in(floor.level)
-}
-
-fn Ledger.plan_in(self, level: Level) -> Plan {
-  claim level.admits(result)
-
-  if @layout_in(level) is some(layout) { layout } else { plan_of(level) }
-}
-
-// A drawing is passed over with its layout.
-fn Ledger.text_in(self, level: Level) -> Text {
-  if level.is_lesson() or @layout_in(level) is not none { @drawings.get(level) else "" } else { "" }
+  record = @record_of(floor.level)
+  record.can_be_entered and floor.dare == record.dare
 }
 
 pub fn Ledger.entry_in(self, level: Level) -> Entry {
-  Entry { plan: @plan_in(level), strokes: @text_in(level), dare: @dare_in(level) }
+  Record { plan, strokes, dare, .. } = @record_of(level)
+  Entry { plan, strokes, dare }
 }
 
 // This is false once another tab, or a new dare, has changed what's saved for the floor's room.
@@ -96,16 +122,14 @@ pub fn Ledger.holds(self, floor: Floor) -> Bool { @entry_in(floor.level) == floo
 pub fn Ledger.floor_in(self, level: Level) -> Floor {
   claim result.level == level
 
-  Floor(level, read_drawing(@plan_in(level), @text_in(level)), dare: @dare_in(level))
+  record = @record_of(level)
+  Floor(level, read_drawing(record.plan, record.strokes), dare: record.dare)
 }
 
 // The longest that the first imp has been kept from the bed, on a night that was played out.
-pub fn Ledger.best_in(self, level: Level) -> Int? { @best_on(level, @plan_in(level)) }
-
-// The best that the room would show if it had this plan.
-fn Ledger.best_on(self, level: Level, plan: Plan) -> Int? {
-  if level == :spare and not is_same_layout(try @best_layout, plan) { return none }
-  @best_arrivals.get(level)
+pub fn Ledger.best_in(self, level: Level) -> Int? {
+  record = @record_of(level)
+  record.best_with_plan(record.plan)
 }
 
 pub fn Ledger.has_survived(self, level: Level) -> Bool {
@@ -120,7 +144,7 @@ pub fn Ledger.keep_level(edit self, level: Level) {
 
 pub fn Ledger.keep_floor(edit self, floor: Floor) {
   // The next visit to that room finds the same plan and strokes, and no other room is touched.
-  claim if old @has_place_for(floor) and @floor_in(floor.level) returns again {
+  claim if old @accepts(floor) and @floor_in(floor.level) returns again {
     again.drawing.room.plan == floor.drawing.room.plan
       and again.drawing.strokes == floor.drawing.strokes
   }
@@ -128,16 +152,17 @@ pub fn Ledger.keep_floor(edit self, floor: Floor) {
   claim @differs_only_in(floor.level, old self)
   claim identical(self, Ledger { ..old self, drawings: @drawings, spare_layout: @spare_layout })
 
-  if not @has_place_for(floor) { return }
-  if floor.level == :spare { @spare_layout = floor.drawing.room.plan }
+  if not @accepts(floor) { return }
+  if @record_of(floor.level).keeps_layouts { @spare_layout = floor.drawing.room.plan }
   @drawings[floor.level] = write_drawing(floor.drawing)
 }
 
 pub fn Ledger.keep_night(edit self, floor: Floor) {
   spec tonight = first_arrival(floor.drawing.routes)
   spec plan = floor.drawing.room.plan
-  claim if old @has_place_for(floor) {
-    @best_on(floor.level, plan) == max(tonight, (old self).best_on(floor.level, plan) else tonight)
+  claim if old @accepts(floor) {
+    @record_of(floor.level).best_with_plan(plan)
+      == max(tonight, (old self).record_of(floor.level).best_with_plan(plan) else tonight)
   } else {
     identical(self, old self)
   }
@@ -152,20 +177,21 @@ pub fn Ledger.keep_night(edit self, floor: Floor) {
   // The Spare Room's best then shows in no other layout.
   claim if floor.level == :spare {
     every other: Plan {
-      is_same_layout(plan, other) or @best_on(:spare, other) is none
+      is_same_layout(plan, other) or @record_of(:spare).best_with_plan(other) is none
     }
   }
 
   // Only a dawn earns a sun.
-  claim if @has_place_for(floor) and @plan_in(floor.level) == plan {
+  claim if @accepts(floor) and @record_of(floor.level).plan == plan {
     @has_survived(floor.level)
       == ((old self).has_survived(floor.level) or floor.drawing.lasts_until_dawn())
   }
 
-  if not @has_place_for(floor) { return }
-  earlier = @best_on(floor.level, floor.drawing.room.plan) else 0
+  if not @accepts(floor) { return }
+  record = @record_of(floor.level)
+  earlier = record.best_with_plan(floor.drawing.room.plan) else 0
   @best_arrivals[floor.level] = max(earlier, first_arrival(floor.drawing.routes))
-  if floor.level == :spare { @best_layout = floor.drawing.room.plan }
+  if record.keeps_layouts { @best_layout = floor.drawing.room.plan }
 }
 
 pub fn Ledger.keep_dare(edit self, dare: Dare) {
@@ -176,7 +202,7 @@ pub fn Ledger.keep_dare(edit self, dare: Dare) {
   }
 
   // A dare opens the layout that was sent, and touches no other room.
-  claim is_same_layout(@plan_in(:guest), dare.layout) and @differs_only_in(:guest, old self)
+  claim is_same_layout(@record_of(:guest).plan, dare.layout) and @differs_only_in(:guest, old self)
 
   if @dare is some(kept) and kept.is_same_as(dare) { return }
   @dare = dare
