@@ -33,7 +33,7 @@ pub live trail = if @is_down and @place is some(place) { @path.lifted_at(place) 
 tested claim if @is_down { @trail.cells.last() == @place }
 
 live trial: Trial? = if @is_down and @tool is :chalk | :ruler {
-  game.drawing.trial(@trail)
+  game.drawing.try_stroke(@trail)
 } else {
   none
 }

@@ -1,5 +1,5 @@
 import ./plan { Plan }
-import ./samples { dare_text, maze, maze_room, maze_strokes, piece, room_with }
+import ./samples { dare_text, draw_whole, maze, maze_room, maze_strokes, piece, room_with }
 
 // This was copied from the game, and players hold links like it, so it has to go on opening.
 const copied_maze = [
@@ -57,7 +57,7 @@ test "a dare with any one digit changed is smudged, or can be won" {
     damaged[at] = '0' + u8((Int(byte) + at) % 10)
     dare = read_dare(codec.base64_url(damaged)) else continue
     var drawing = Drawing(dare.layout)
-    for hint in dare.senders_drawing()?.strokes else [] { drawing.draw(hint.trail) }
+    for hint in dare.senders_drawing()?.strokes else [] { draw_whole(edit drawing, hint.trail) }
     expect drawing.lasts_until_dawn()
   }
 }

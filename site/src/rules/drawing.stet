@@ -100,63 +100,30 @@ pub spec fn Drawing.allows(self, stroke: Stroke) -> Bool {
     and every imp in @room.plan.imps { not @room.seals_out(marks_in(@strokes) + stroke.marks, imp) }
 }
 
-// Adds a stroke along the trail, or fails with a Refusal and changes nothing.
-pub fn Drawing.draw(edit self, trail: Trail) {
-  spec marks = marks_of(old @room.plan, trail.cells)
-  spec cost = cost_of(old @room.plan, trail.cells)
-  claim succeeds == old @allows(Stroke(@room.plan, trail))
-  claim if fails { identical(self, old self) }
-  claim if succeeds { @room == old @room and @chalk_left == old @chalk_left - cost }
-  claim if succeeds { @strokes == old @strokes + [Stroke(@room.plan, trail)] }
-
-  // A stroke is only refused for a reason that's true.
-  claim if fails Refusal.leaves_no_mark { marks.is_empty() }
-  claim if fails Refusal.too_little_chalk { cost > @chalk_left }
-  claim if fails Refusal.seals_out(imp) {
-    @room.is_widest_sealed_out(marks_in(@strokes) + marks, imp)
-      and not is_in_a_hole(@room.plan, marks, imp.breed)
-  }
-
-  claim if fails Refusal.blocks_hole(imp) {
-    @room.is_widest_sealed_out(marks_in(@strokes) + marks, imp)
-      and is_in_a_hole(@room.plan, marks, imp.breed)
-  }
-
-  stroke = Stroke(@room.plan, trail)
-  if stroke.marks.is_empty() { fail Refusal.leaves_no_mark }
-  if stroke.cost > @chalk_left { fail Refusal.too_little_chalk }
-  match @room.passage(@marks() + stroke.marks) {
-    :sealed_to(imp) => {
-      is_under_imp = @room.plan.imps.any(other => {
-        other.breed == imp.breed and stroke.marks.any(mark => imp.breed.covers(other.hole, mark))
-      })
-
-      fail if is_under_imp { Refusal.blocks_hole(imp) } else { Refusal.seals_out(imp) }
-    }
-    :open(routes) => @routes = routes
-  }
-
-  @chalk_left -= stroke.cost
-  @strokes.push(stroke)
-}
-
 // The stroke that a hand makes along this trail, which stops where the chalk runs out.
 pub fn Drawing.stroke_along(self, trail: Trail) -> Stroke {
   Stroke(@room.plan, affordable_part(@room.plan, trail, @chalk_left))
 }
 
-// What would come of drawing along this trail for as long as the chalk lasts.
-pub fn Drawing.trial(self, trail: Trail) -> Trial {
+// What would come of drawing along this trail for as long as the chalk lasts. It's the only way to
+// add a stroke.
+pub fn Drawing.try_stroke(self, trail: Trail) -> Trial {
   spec plan = @room.plan
   spec part = affordable_part(plan, trail, @chalk_left)
   spec marks = marks_of(plan, part.cells)
+  claim (result is :allowed(_)) == @allows(Stroke(plan, part))
   claim if result is :allowed(next) {
     next.room == @room
       and next.strokes == @strokes + [Stroke(plan, part)]
       and next.chalk_left == @chalk_left - cost_of(plan, part.cells)
   }
 
-  // Each refusal has a reason that's true, so any other stroke is allowed.
+  // A stroke that could be drawn whole is drawn whole.
+  claim if @allows(Stroke(plan, trail)) {
+    result is :allowed(next) and next.strokes == @strokes + [Stroke(plan, trail)]
+  }
+
+  // A stroke is only refused for a reason that's true.
   claim if result is :refused(refusal) {
     match refusal {
       :leaves_no_mark => marks_of(plan, trail.cells).is_empty()
@@ -169,10 +136,23 @@ pub fn Drawing.trial(self, trail: Trail) -> Trial {
   }
 
   stroke = @stroke_along(trail)
-  if stroke.marks.is_empty() and stroke.trail != trail { return :refused(:too_little_chalk) }
-  var next = self
-  next.draw(stroke.trail) catch refusal { return :refused(refusal) }
-  :allowed(next)
+  if stroke.marks.is_empty() {
+    return :refused(if stroke.trail == trail { :leaves_no_mark } else { :too_little_chalk })
+  }
+
+  match @room.passage(@marks() + stroke.marks) {
+    :sealed_to(imp) => {
+      is_under_imp = @room.plan.imps.any(other => {
+        other.breed == imp.breed and stroke.marks.any(mark => imp.breed.covers(other.hole, mark))
+      })
+
+      :refused(if is_under_imp { :blocks_hole(imp) } else { :seals_out(imp) })
+    }
+    :open(routes) => {
+      chalk_left = @chalk_left - stroke.cost
+      :allowed(Drawing { room: @room, strokes: @strokes + [stroke], chalk_left, routes })
+    }
+  }
 }
 
 // Rubs a stroke out, and returns its chalk to the hand.

@@ -1,7 +1,7 @@
 import ../plans { bare_room }
 import ./imp { Breed }
 import ./night { first_arrival, minutes_on, score }
-import ./samples { maze, maze_room, piece }
+import ./samples { draw_whole, maze, maze_room, piece }
 import ./trail { Trail, trail_through }
 
 fn put(kind: Kind, one: (Int, Int), other: (Int, Int)) -> Change {
@@ -49,8 +49,8 @@ test "the strokes that are in the way are named, and no others" {
 
 test "the bed can't uncover floor that a stroke passed over, nor an imp be stood on chalk" {
   var room = Drawing(bare_room)
-  room.draw(trail_through([Cell(60, 60), Cell(70, 60)]))
-  room.draw(Trail.at(Cell(10, 30)))
+  draw_whole(edit room, trail_through([Cell(60, 60), Cell(70, 60)]))
+  draw_whole(edit room, Trail.at(Cell(10, 30)))
   expect objection(room, :move_bed(Shift { across: 1, down: 0 })) == :disturbs([room.strokes[0]])
   expect objection(room, hole(:grub, 8, 30)) == :disturbs([room.strokes[1]])
   expect objection(room, hole(:needle, 8, 30)) is none
@@ -58,7 +58,7 @@ test "the bed can't uncover floor that a stroke passed over, nor an imp be stood
 
 test "the chalk can be cut to just what the strokes cost" {
   var room = Drawing(bare_room)
-  room.draw(trail_through([Cell(40, 40), Cell(40, 80)]))
+  draw_whole(edit room, trail_through([Cell(40, 40), Cell(40, 80)]))
   expect after(room, :set_chalk(43)).chalk_left == 0
   expect objection(room, :set_chalk(42)) == :strokes_cost(430)
   for inches in [none, some(-1), some(19), some(601), some(Int.max_value())] {
@@ -89,7 +89,7 @@ test "a nudged piece is allowed just when the strokes could be drawn again uncha
   change =
     Change.move_piece(maze_room.furniture[if is_desk { 2 } else { 1 }], Shift { across, down })
   var again = Drawing(change.made_in(maze_room))
-  for stroke in room.strokes { again.draw(stroke.trail) }
+  for stroke in room.strokes { draw_whole(edit again, stroke.trail) }
   match fitting_of(room, change) {
     :allowed(next) =>
       expect (next.strokes, next.routes, next.chalk_left) == (again.strokes, again.routes, 1402)

@@ -39,7 +39,7 @@ pub fn write_drawing(drawing: Drawing) -> Text {
 }
 
 // The text may have been changed by anyone, so each stroke is drawn afresh under the rules. One
-// that can't be read, or that's refused, is left out.
+// that can't be read, can't be paid for in full or is refused is left out.
 pub fn read_drawing(plan: Plan, text: Str) -> Drawing {
   claim result.room.plan == plan
   claim every saved: Drawing {
@@ -52,7 +52,8 @@ pub fn read_drawing(plan: Plan, text: Str) -> Drawing {
   var drawing = Drawing(plan)
   for word in text.words().list() {
     trail = read_trail(word) else continue
-    drawing.draw(trail) catch _ { continue }
+    if Stroke(plan, trail).cost > drawing.chalk_left { continue }
+    if drawing.try_stroke(trail) is :allowed(next) { drawing = next }
   }
 
   drawing

@@ -1,4 +1,4 @@
-import ./samples { closet }
+import ./samples { closet, draw_whole }
 import ./trail { trail_through }
 
 expect write_trail(trail_through([Cell(40, 60), Cell(42, 60), Cell(43, 61)])) == "40,60,669"
@@ -19,12 +19,18 @@ test "saved text can't get round the rules" {
   expect write_drawing(drawing) == "30,80,66" and drawing.chalk_left == 1450
 }
 
+test "a saved stroke can take the last of the chalk, but one that costs more isn't cut short" {
+  (too_long, just_right) = ("80,50,{"8".repeat(11)}", "90,50,{"8".repeat(10)}")
+  drawing = read_drawing(Plan { ..closet, chalk: 130 }, "{too_long} {just_right}")
+  expect write_drawing(drawing) == just_right and drawing.chalk_left == 0
+}
+
 test "a drawing reads back after its first stroke is rubbed out and the rest of its chalk is spent" {
   var drawing = Drawing(Plan { ..closet, chalk: 300 })
-  drawing.draw(trail_through([Cell(80, 50), Cell(80, 70)]))
-  drawing.draw(Trail.at(Cell(40, 60)))
+  draw_whole(edit drawing, trail_through([Cell(80, 50), Cell(80, 70)]))
+  draw_whole(edit drawing, Trail.at(Cell(40, 60)))
   drawing.erase(0)
-  drawing.draw(trail_through([Cell(90, 72), Cell(90, 48)]))
+  draw_whole(edit drawing, trail_through([Cell(90, 72), Cell(90, 48)]))
   expect write_drawing(drawing) == "40,60, 90,72,{"2".repeat(24)}"
 
   again = read_drawing(drawing.room.plan, write_drawing(drawing))

@@ -11,7 +11,7 @@ import ./ledger { Ledger }
 import ./notation { write_drawing }
 import ./plan { Kind, Piece, Plan }
 import ./route { Route }
-import ./trail { trail_through }
+import ./trail { Trail, trail_through }
 
 pub const needle = Imp { breed: :needle, hole: Cell(10, 60) }
 pub const lummox = Imp { breed: :lummox, hole: Cell(20, 60) }
@@ -21,6 +21,13 @@ pub const closet = Plan {
   furniture: [Piece { kind: :wardrobe, area: Area(50, 4, 20, 26) }],
   imps: [needle, lummox],
   chalk: 1500,
+}
+
+// Adds a stroke, and fails the test if it's refused or cut short.
+pub fn draw_whole(edit drawing: Drawing, trail: Trail) {
+  :allowed(next) = drawing.try_stroke(trail) else panic("the stroke was refused")
+  if next.strokes.last()?.trail != trail { panic("the stroke was cut short") }
+  drawing = next
 }
 
 pub fn routes_of(needle_length: Int, lummox_length: Int) -> List<Route> {
@@ -53,7 +60,7 @@ pub const maze_walls: List<List<(Int, Int)>> = [
 pub fn maze() -> Drawing {
   var drawing = Drawing(maze_room)
   for wall in maze_walls {
-    drawing.draw(trail_through(wall.map(((x, y)) => Cell(x, y))))
+    draw_whole(edit drawing, trail_through(wall.map(((x, y)) => Cell(x, y))))
   }
 
   drawing

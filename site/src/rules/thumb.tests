@@ -1,4 +1,4 @@
-import ./samples { closet }
+import ./samples { closet, draw_whole }
 import ./trail { trail_through }
 
 fn stroke_through(corners: [(Int, Int)]) -> Stroke {
@@ -44,7 +44,7 @@ test "a stroke isn't cut where it only passes under the thumb on furniture" {
 test "a rub gives back the line that's gone, less a crumb for each stroke that it adds" {
   var drawing = Drawing(closet)
   for stroke in [across(30, 60, 80), across(46, 90, 10), across(30, 38, 100)] {
-    drawing.draw(stroke.trail)
+    draw_whole(edit drawing, stroke.trail)
   }
 
   hands = [Cell(60, 80), Cell(45, 80), Cell(45, 84), Cell(47, 10), Cell(34, 100), Cell(45, 85)]

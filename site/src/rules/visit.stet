@@ -50,12 +50,12 @@ spec fn Visit.is_one_change_after(self, earlier: Visit) -> Bool {
 }
 
 pub fn Visit.draw(edit self, trail: Trail) {
-  claim match old @floor.drawing.trial(trail) {
+  claim match old @floor.drawing.try_stroke(trail) {
     :allowed(next) => @floor.drawing == next and @is_one_change_after(old self)
     :refused(refusal) => identical(self, Visit { ..old self, refusal: :stroke(refusal) })
   }
 
-  match @floor.drawing.trial(trail) {
+  match @floor.drawing.try_stroke(trail) {
     :allowed(next) => @change_to(next)
     :refused(refusal) => @refusal = :stroke(refusal)
   }

@@ -53,6 +53,15 @@ test "any run of changes, undos and redos agrees with a plain list of versions" 
   }
 }
 
+test "a stroke that's refused costs nothing, and leaves the routes as they were" {
+  var visit = enter_scullery()
+  before = copy visit.floor.drawing
+  visit.draw(trail_of(:sealing))
+  after = visit.floor.drawing
+  expect visit.refusal is not none and after.strokes.is_empty()
+  expect after.chalk_left == before.chalk_left and after.routes == before.routes
+}
+
 test "the latest 200 changes can be undone" {
   var visit = enter_scullery()
   clean = visit.floor.drawing
