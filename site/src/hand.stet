@@ -2,10 +2,11 @@
 import ./dares
 import ./game
 import ./rules/drawing { Drawing, Trial }
-import ./rules/furnishing { Change, Fitting, Objection, fitting_of }
+import ./rules/furnishing { Change, try_furnishing }
 import ./rules/grid { Cell, columns, rows }
 import ./rules/imp { Imp }
 import ./rules/job { Job }
+import ./rules/refusal { FurnishingRefusal, StrokeRefusal }
 import ./rules/stroke { Stroke }
 import ./rules/thumb { Rub, rub_at }
 import ./rules/trail { Trail, trail_through }
@@ -32,7 +33,7 @@ pub live trail = if @is_down and @place is some(place) { @path.lifted_at(place) 
 
 tested claim if @is_down { @trail.cells.last() == @place }
 
-live trial: Trial? = if @is_down and @tool is :chalk | :ruler {
+live stroke_trial: Trial<StrokeRefusal>? = if @is_down and @tool is :chalk | :ruler {
   game.drawing.try_stroke(@trail)
 } else {
   none
@@ -51,21 +52,30 @@ pub live change: Change? = if @job is some(job)
   none
 }
 
-live fitting: Fitting? = @change.map(held => fitting_of(game.drawing, held))
+live furnishing_trial: Trial<FurnishingRefusal>? =
+  @change.map(held => try_furnishing(game.drawing, held))
 
-pub live objection: Objection? = if @fitting is some(:refused(why)) { why } else { none }
+pub live furnishing_refusal: FurnishingRefusal? = if @furnishing_trial is some(:refused(why)) {
+  why
+} else {
+  none
+}
 
 // The drawing as it would be if the hand were lifted now.
-pub live preview: Drawing = if @trial is some(:allowed(drawing)) {
+pub live preview: Drawing = if @stroke_trial is some(:allowed(drawing)) {
   drawing
-} else if @fitting is some(:allowed(drawing)) {
+} else if @furnishing_trial is some(:allowed(drawing)) {
   drawing
 } else {
   game.drawing
 }
 
 // The imp for whose sake the stroke would be refused if the chalk were lifted now.
-pub live sealed_imp: Imp? = if @trial is some(:refused(why)) { why.sealed_imp() } else { none }
+pub live sealed_imp: Imp? = if @stroke_trial is some(:refused(why)) {
+  why.sealed_imp()
+} else {
+  none
+}
 
 // The rag takes one stroke at a time: the one that it's over, or the last that it was rubbed
 // across.

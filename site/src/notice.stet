@@ -18,7 +18,7 @@ fn current_warning() -> Text? {
     return "This stroke would seal {imp.breed.title} out, so it will be refused."
   }
 
-  if hand.objection is some(objection) { return "This will be refused: {reason_for(objection)}" }
+  if hand.furnishing_refusal is some(why) { return "This will be refused: {reason_for(why)}" }
 
   if hand.rub is some(rub) and not rub.is_affordable_in(game.drawing) {
     return "There's too little chalk to split this stroke, which would cost {inches(-rub.refund)} inches."

@@ -10,21 +10,21 @@ import ./paint/evening { paint_evening }
 import ./paint/night { paint_night }
 import ./paint/pen { Pen, clean_pen }
 import ./paint/routes { paint_lane }
-import ./rules/furnishing { Objection }
+import ./rules/refusal { FurnishingRefusal }
 import ./rules/stroke { Stroke }
 import ./rules/thumb { thumb_reach }
 import ./vigil
 
 // These stay red after a refusal, so that the player can find them with the rag.
-pub live strokes_in_the_way: List<Stroke> = if latest_objection() is some(:disturbs(strokes)) {
+pub live strokes_in_the_way: List<Stroke> = if latest_refusal() is some(:disturbs(strokes)) {
   strokes
 } else {
   []
 }
 
-fn latest_objection() -> Objection? {
-  if hand.change is not none { return hand.objection }
-  if game.visit.refusal is some(:furnishing(objection)) { objection } else { none }
+fn latest_refusal() -> FurnishingRefusal? {
+  if hand.change is not none { return hand.furnishing_refusal }
+  if game.visit.refusal is some(:furnishing(why)) { why } else { none }
 }
 
 pub fn paint_chalk(pen: Pen) {
@@ -34,7 +34,7 @@ pub fn paint_chalk(pen: Pen) {
   }
 
   if hand.change is some(change) {
-    paint_change(pen, change, game.plan.bed, hand.objection is not none)
+    paint_change(pen, change, game.plan.bed, hand.furnishing_refusal is not none)
   }
 
   for stroke in hand.preview.strokes { paint_marks(pen, stroke.marks, chalk.white) }

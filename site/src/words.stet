@@ -1,33 +1,26 @@
 // What the page says about the game.
-import ./rules/drawing { Refusal }
-import ./rules/furnishing { Objection }
 import ./rules/layout { max_imps, max_inches, max_pieces, max_side, min_inches, min_side }
 import ./rules/night { clock_time, dawn, first_arrival, score }
 import ./rules/playback { winning_route }
+import ./rules/refusal { FurnishingRefusal, Refusal }
 import ./rules/route { Route }
-import ./rules/visit { Setback }
 
 // The page calls a cell an inch.
 pub fn inches(length: Int) -> Text { "{length / 10}.{length % 10}" }
 
-pub fn explain(setback: Setback) -> Text {
-  match setback {
-    :stroke(refusal) => explain_refusal(refusal)
-    :furnishing(objection) => "Refused: {reason_for(objection)}"
-  }
-}
-
-fn explain_refusal(refusal: Refusal) -> Text {
+pub fn explain(refusal: Refusal) -> Text {
   match refusal {
-    :leaves_no_mark => "Chalk only takes on bare floor."
-    :too_little_chalk => "There's too little chalk left. Rub out a stroke to get some back."
-    :seals_out(imp) => "Refused: that would seal {imp.breed.title} out. Leave a gap {imp.breed.width()} inches wide. No chalk was spent."
-    :blocks_hole(imp) => "Refused: that would block {imp.breed.title}'s mousehole. Draw further from it. No chalk was spent."
+    :stroke(:leaves_no_mark) => "Chalk only takes on bare floor."
+    :stroke(:too_little_chalk) | :rub =>
+      "There's too little chalk left. Rub out a stroke to get some back."
+    :stroke(:seals_out(imp)) => "Refused: that would seal {imp.breed.title} out. Leave a gap {imp.breed.width()} inches wide. No chalk was spent."
+    :stroke(:blocks_hole(imp)) => "Refused: that would block {imp.breed.title}'s mousehole. Draw further from it. No chalk was spent."
+    :furnishing(why) => "Refused: {reason_for(why)}"
   }
 }
 
-pub fn reason_for(objection: Objection) -> Text {
-  match objection {
+pub fn reason_for(refusal: FurnishingRefusal) -> Text {
+  match refusal {
     :flawed(:wrong_size) => "each side of a piece must be {min_side} to {max_side} inches."
     :flawed(:piece_count) => "the room holds no more than {max_pieces} pieces."
     :flawed(:imp_count) => "the room must have 1 to {max_imps} imps."

@@ -4,22 +4,15 @@ import ./grid { Cell }
 import ./imp { Breed, Imp }
 import ./night { dawn, score }
 import ./plan { Plan }
+import ./refusal { StrokeRefusal }
 import ./room { Room }
 import ./route { Route }
 import ./stroke { Stroke, affordable_part, cost_of, marks_of }
 import ./trail { Trail }
 import ./way { is_way }
 
-pub type Refusal = leaves_no_mark | too_little_chalk | seals_out(Imp) | blocks_hole(Imp)
-
-pub fn Refusal.sealed_imp(self) -> Imp? {
-  match self {
-    :seals_out(imp) | :blocks_hole(imp) => imp
-    :leaves_no_mark | :too_little_chalk => none
-  }
-}
-
-pub type Trial = allowed(Drawing) | refused(Refusal)
+// What would come of a stroke or a furnishing.
+pub type Trial<Why> = allowed(Drawing) | refused(Why)
 
 pub type Drawing {
   pub readonly room: Frozen<Room>,
@@ -59,25 +52,28 @@ pub fn Drawing.new(plan: Plan) -> Drawing {
   Drawing { room: Frozen.of(room), strokes: [], chalk_left: plan.chalk, routes }
 }
 
+// What comes of putting a whole list of strokes on a floor. `too_costly` has what they cost.
+pub type Redrawing = drawn(Drawing) | too_costly(Int) | sealed_to(Imp)
+
 // A floor that has all of these strokes at once, which takes one search however many there are.
-pub fn drawing_with(plan: Plan, take strokes: List<Stroke>) -> Trial {
+pub fn drawing_with(plan: Plan, take strokes: List<Stroke>) -> Redrawing {
   spec cost = old strokes.sum(stroke => stroke.cost)
   proved require every stroke in strokes { stroke.is_made_in(plan) and not stroke.marks.is_empty() }
   claim match result {
-    :allowed(drawing) => drawing.room.plan == plan and drawing.strokes == old strokes
-    :refused(:too_little_chalk) => cost > plan.chalk
-    :refused(:seals_out(imp)) =>
+    :drawn(drawing) => drawing.room.plan == plan and drawing.strokes == old strokes
+    :too_costly(total) => total == cost and cost > plan.chalk
+    :sealed_to(imp) =>
       cost <= plan.chalk and Room(plan).is_widest_sealed_out(marks_in(old strokes), imp)
-    :refused(_) => false
   }
 
-  // Strokes that any drawing has are never refused in its plan.
+  // Strokes that any drawing has can always be drawn in its plan.
   claim every other: Drawing {
-    if other.room.plan == plan and other.strokes == old strokes { result is :allowed(_) }
+    if other.room.plan == plan and other.strokes == old strokes { result is :drawn(_) }
   }
 
-  chalk_left = Int(plan.chalk) - strokes.sum(stroke => stroke.cost)
-  if chalk_left < 0 { return :refused(:too_little_chalk) }
+  spent = strokes.sum(stroke => stroke.cost)
+  chalk_left = Int(plan.chalk) - spent
+  if chalk_left < 0 { return :too_costly(spent) }
   room = Room(plan)
   prove every other: Drawing {
     if other.room.plan == plan and other.strokes == strokes {
@@ -88,8 +84,8 @@ pub fn drawing_with(plan: Plan, take strokes: List<Stroke>) -> Trial {
   }
 
   match room.passage(strokes.flat_map(stroke => stroke.marks)) {
-    :sealed_to(imp) => :refused(:seals_out(imp))
-    :open(routes) => :allowed(Drawing { room: Frozen.of(room), strokes, chalk_left, routes })
+    :sealed_to(imp) => :sealed_to(imp)
+    :open(routes) => :drawn(Drawing { room: Frozen.of(room), strokes, chalk_left, routes })
   }
 }
 
@@ -107,7 +103,7 @@ pub fn Drawing.stroke_along(self, trail: Trail) -> Stroke {
 
 // What would come of drawing along this trail for as long as the chalk lasts. It's the only way to
 // add a stroke.
-pub fn Drawing.try_stroke(self, trail: Trail) -> Trial {
+pub fn Drawing.try_stroke(self, trail: Trail) -> Trial<StrokeRefusal> {
   spec plan = @room.plan
   spec part = affordable_part(plan, trail, @chalk_left)
   spec marks = marks_of(plan, part.cells)

@@ -6,7 +6,7 @@ fn upright(x: Int, top: Int, bottom: Int) -> Trail {
   trail_through([Cell(x, top), Cell(x, bottom)])
 }
 
-fn refusal_of(drawing: Drawing, trail: Trail) -> Refusal? {
+fn refusal_of(drawing: Drawing, trail: Trail) -> StrokeRefusal? {
   if drawing.try_stroke(trail) is :refused(why) { why } else { none }
 }
 

@@ -1,10 +1,11 @@
 // Changes to a room's layout, and why one may be refused.
-import ./drawing { Drawing, drawing_with, marks_in }
+import ./drawing { Drawing, Trial, drawing_with, marks_in }
 import ./footing { fits }
 import ./grid { Area, Cell, Column, Row }
 import ./imp { Imp }
 import ./layout { Flaw, first_hole, flaw_in, is_on_the_outline, last_hole, max_inches, min_inches }
 import ./plan { Kind, Piece, Plan }
+import ./refusal { FurnishingRefusal }
 import ./room { Room }
 import ./stroke { Stroke, only_bare_floor_counts }
 
@@ -23,11 +24,6 @@ pub data Shift { across: i16, down: i16 }
 pub fn Shift.new(from: Cell, to: Cell) -> Shift {
   Shift { across: i16(to.x - from.x), down: i16(to.y - from.y) }
 }
-
-// These are in the order that they're looked for.
-pub type Objection = flawed(Flaw) | disturbs(List<Stroke>) | strokes_cost(Int) | seals_out(Imp)
-
-pub type Fitting = allowed(Drawing) | refused(Objection)
 
 // The piece that's put down by dragging from one corner to the other.
 pub fn piece_between(kind: Kind, one: Cell, other: Cell) -> Piece {
@@ -99,7 +95,7 @@ fn is_in_the_way(stroke: Stroke, plan: Plan, next: Plan) -> Bool {
 }
 
 // What would come of making this change to the drawing's room.
-pub fn fitting_of(drawing: Drawing, change: Change) -> Fitting {
+pub fn try_furnishing(drawing: Drawing, change: Change) -> Trial<FurnishingRefusal> {
   // Furnishing never changes a stroke's marks, or what erasing it returns.
   claim if result is :allowed(next) {
     next.strokes == drawing.strokes and flaw_in(next.room.plan) is none
@@ -109,7 +105,7 @@ pub fn fitting_of(drawing: Drawing, change: Change) -> Fitting {
   refitted(drawing, plan)
 }
 
-fn refitted(drawing: Drawing, plan: Plan) -> Fitting {
+fn refitted(drawing: Drawing, plan: Plan) -> Trial<FurnishingRefusal> {
   spec was = drawing.room.plan
   spec cost = drawing.strokes.sum(stroke => stroke.cost)
   spec is_clear = flaw_in(plan) is none
@@ -136,8 +132,8 @@ fn refitted(drawing: Drawing, plan: Plan) -> Fitting {
   }
 
   match drawing_with(plan, drawing.strokes) {
-    :allowed(next) => :allowed(next)
-    :refused(:seals_out(imp)) => :refused(:seals_out(imp))
-    :refused(_) => :refused(:strokes_cost(drawing.strokes.sum(stroke => stroke.cost)))
+    :drawn(next) => :allowed(next)
+    :too_costly(spent) => :refused(:strokes_cost(spent))
+    :sealed_to(imp) => :refused(:seals_out(imp))
   }
 }

@@ -82,7 +82,7 @@ pub fn read_whole_drawing(plan: Plan, text: Str) -> Drawing? {
     strokes.push(stroke)
   }
 
-  if drawing_with(plan, strokes) is :allowed(drawing) { drawing } else { none }
+  if drawing_with(plan, strokes) is :drawn(drawing) { drawing } else { none }
 }
 
 pub fn without_garbled_strokes(text: Str) -> Text {

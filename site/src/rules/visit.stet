@@ -1,22 +1,21 @@
 // A stay in one room, and all that the player can do to its floor.
 import extra/undo { History }
-import ./drawing { Drawing, Refusal, marks_in }
+import ./drawing { Drawing, marks_in }
 import ./floor { Floor }
-import ./furnishing { Change, Objection, fitting_of }
+import ./furnishing { Change, try_furnishing }
 import ./grid { Cell }
+import ./refusal { Refusal }
 import ./thumb { rub_at }
 import ./trail { Trail }
 
 const max_undo_steps = 200
 
-pub type Setback = stroke(Refusal) | furnishing(Objection)
-
 pub type Visit {
   pub readonly floor: Floor,
   pub readonly history: History<Floor>,
 
-  // Why the latest stroke or furnishing was refused, until the player moves on.
-  pub readonly refusal: Setback?,
+  // Why the latest stroke, rub or furnishing was refused, until the player moves on.
+  pub readonly refusal: Refusal?,
 }
   claim @history.max_steps == max_undo_steps
 
@@ -52,12 +51,12 @@ spec fn Visit.is_one_change_after(self, earlier: Visit) -> Bool {
 pub fn Visit.draw(edit self, trail: Trail) {
   claim match old @floor.drawing.try_stroke(trail) {
     :allowed(next) => @floor.drawing == next and @is_one_change_after(old self)
-    :refused(refusal) => identical(self, Visit { ..old self, refusal: :stroke(refusal) })
+    :refused(why) => identical(self, Visit { ..old self, refusal: :stroke(why) })
   }
 
   match @floor.drawing.try_stroke(trail) {
     :allowed(next) => @change_to(next)
-    :refused(refusal) => @refusal = :stroke(refusal)
+    :refused(why) => @refusal = :stroke(why)
   }
 }
 
@@ -66,11 +65,11 @@ pub fn Visit.furnish(edit self, change: Change) {
   claim if @floor.level != :spare {
     identical(self, old self)
   } else {
-    match fitting_of(was, change) {
+    match try_furnishing(was, change) {
       :allowed(next) if next.room.plan == was.room.plan =>
         identical(self, Visit { ..old self, refusal: none })
       :allowed(next) => @floor.drawing == next and @is_one_change_after(old self)
-      :refused(objection) => identical(self, Visit { ..old self, refusal: :furnishing(objection) })
+      :refused(why) => identical(self, Visit { ..old self, refusal: :furnishing(why) })
     }
   }
 
@@ -78,10 +77,10 @@ pub fn Visit.furnish(edit self, change: Change) {
   claim @floor.level == old @floor.level and @floor.drawing.strokes == was.strokes
 
   if @floor.level != :spare { return }
-  match fitting_of(@floor.drawing, change) {
+  match try_furnishing(@floor.drawing, change) {
     :allowed(next) if next.room.plan == @floor.drawing.room.plan => @refusal = none
     :allowed(next) => @change_to(next)
-    :refused(objection) => @refusal = :furnishing(objection)
+    :refused(why) => @refusal = :furnishing(why)
   }
 }
 
@@ -110,7 +109,7 @@ pub fn Visit.rub(edit self, hand: Cell) {
   claim match rub_at(was, hand) {
     none => identical(self, old self)
     some(rub) if was.chalk_left + rub.refund < 0 =>
-      identical(self, Visit { ..old self, refusal: :stroke(:too_little_chalk) })
+      identical(self, Visit { ..old self, refusal: :rub })
     some(rub) => @is_one_change_after(old self)
       and @floor.drawing.room == was.room
       and @floor.drawing.chalk_left == was.chalk_left + rub.refund
@@ -126,7 +125,7 @@ pub fn Visit.rub(edit self, hand: Cell) {
 
   rub = rub_at(@floor.drawing, hand) else return
   if not rub.is_affordable_in(@floor.drawing) {
-    @refusal = :stroke(:too_little_chalk)
+    @refusal = :rub
     return
   }
 

@@ -121,7 +121,7 @@ test "a split can take the last of the chalk, and no more" {
   expect visit.floor.drawing.chalk_left == 0 and visit.floor.drawing.strokes.size == 4
   before = visit.floor.entry()
   visit.rub(Cell(26, 70))
-  expect visit.refusal == :stroke(:too_little_chalk) and visit.floor.entry() == before
+  expect visit.refusal == :rub and visit.floor.entry() == before
   expect visit.undo() and visit.floor.drawing.strokes.size == 3
 }
 
