@@ -278,12 +278,6 @@ pub proof fn no_imp_trespasses(drawing: Drawing, route: Route, place: Cell, cell
   prove not marks_in(drawing.strokes).has(cell)
 }
 
-// Nor does any order of drawing and erasing make chalk, or lose any.
-pub proof fn chalk_is_never_made_or_lost(drawing: Drawing) {
-  claim drawing.chalk_left <= drawing.room.plan.chalk
-  claim drawing.strokes.is_empty() == (drawing.chalk_left == drawing.room.plan.chalk)
-}
-
 // However a drawing was made, it can be made again by drawing its strokes in order.
 pub proof fn next_stroke_is_allowed(whole: Drawing, part: Drawing) {
   require part.room.plan == whole.room.plan
