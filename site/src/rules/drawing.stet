@@ -136,6 +136,7 @@ pub fn Drawing.try_stroke(self, trail: Trail) -> Trial<StrokeRefusal> {
     return :refused(if stroke.trail == trail { :leaves_no_mark } else { :too_little_chalk })
   }
 
+  prove stroke.cost > 0
   match @room.passage(@marks() + stroke.marks) {
     :sealed_to(imp) => {
       is_under_imp = @room.plan.imps.any(other => {
