@@ -3,54 +3,51 @@ import browser
 import ./game
 import ./hand
 import ./hints
-import ./paint/chalk { paint_hint, paint_marks }
-import ./paint/change { paint_change }
+import ./paint/chalk { gold, red, white }
+import ./paint/chalk_layer { ChalkLayer, HeldChange, Line }
 import ./paint/cursor { paint_cursor, paint_gauge }
 import ./paint/evening { paint_evening }
 import ./paint/night { paint_night }
 import ./paint/pen { Pen, clean_pen }
-import ./paint/routes { paint_lane }
 import ./rules/refusal { FurnishingRefusal }
-import ./rules/stroke { Stroke }
 import ./rules/thumb { thumb_reach }
 import ./vigil
 
-// These stay red after a refusal, so that the player can find them with the rag.
-pub live strokes_in_the_way: List<Stroke> = if latest_refusal() is some(:disturbs(strokes)) {
-  strokes
-} else {
-  []
+pub live chalk_layer = ChalkLayer {
+  lanes: if vigil.phase == :evening { hand.preview.routes } else { [] },
+  hints: if vigil.phase == :evening { hints.shown } else { [] },
+  held: hand.change.map(change => HeldChange {
+    change,
+    bed: game.plan.bed,
+    is_refused: hand.furnishing_refusal is not none,
+  }),
+  lines: chalk_lines(),
+}
+
+// The strokes are white, and any marks that are picked out are painted over them.
+fn chalk_lines() -> List<Line> {
+  var lines = hand.preview.strokes.map(stroke => Line(stroke.marks, white))
+
+  // These stay red after a refusal, so that the player can find them with the rag.
+  if latest_refusal() is some(:disturbs(strokes)) {
+    for stroke in strokes { lines.push(Line(stroke.marks, red)) }
+  }
+
+  if hand.stroke_under_rag is some(stroke) { lines.push(Line(stroke.marks, gold)) }
+  if hand.rub is some(rub) {
+    lines.push(Line(rub.marks, if rub.is_affordable_in(game.drawing) { gold } else { red }))
+  }
+
+  if hand.sealed_imp is not none {
+    lines.push(Line(game.drawing.stroke_along(hand.trail).marks, red))
+  }
+
+  lines
 }
 
 fn latest_refusal() -> FurnishingRefusal? {
   if hand.change is not none { return hand.furnishing_refusal }
   if game.visit.refusal is some(:furnishing(why)) { why } else { none }
-}
-
-pub fn paint_chalk(pen: Pen) {
-  if vigil.phase == :evening {
-    for route in hand.preview.routes { paint_lane(pen, route) }
-    for hint in hints.shown { paint_hint(pen, hint) }
-  }
-
-  if hand.change is some(change) {
-    paint_change(pen, change, game.plan.bed, hand.furnishing_refusal is not none)
-  }
-
-  for stroke in hand.preview.strokes { paint_marks(pen, stroke.marks, chalk.white) }
-  for stroke in @strokes_in_the_way { paint_marks(pen, stroke.marks, chalk.red) }
-  if hand.stroke_under_rag is some(stroke) { paint_marks(pen, stroke.marks, chalk.gold) }
-  if hand.rub is some(rub) {
-    paint_marks(
-      pen,
-      rub.marks,
-      if rub.is_affordable_in(game.drawing) { chalk.gold } else { chalk.red },
-    )
-  }
-
-  if hand.sealed_imp is not none {
-    paint_marks(pen, game.drawing.stroke_along(hand.trail).marks, chalk.red)
-  }
 }
 
 pub fn animate(canvas: HTMLCanvasElement) {

@@ -2,11 +2,11 @@
 import browser
 import ./game
 import ./hand
-import ./hints
 import ./keys
+import ./paint/chalk_layer { paint_chalk_layer }
 import ./paint/pen { clean_pen }
 import ./paint/scenery { paint_scenery }
-import ./picture { animate, paint_chalk }
+import ./picture { animate }
 import ./pointer
 import ./vigil
 
@@ -24,19 +24,12 @@ pub view Stage() {
   }
 
   task show_chalk {
-    restart on game.drawing.strokes,
-      game.level,
-      game.plan,
-      hand.trail,
-      hand.stroke_under_rag,
-      hand.rub,
-      picture.strokes_in_the_way,
-      hints.shown,
-      vigil.phase,
-      @wipes
+    restart on picture.chalk_layer, @wipes
 
     await next_draw()
-    if clean_pen(document.element("canvas#chalk")) is some(pen) { paint_chalk(pen) }
+    if clean_pen(document.element("canvas#chalk")) is some(pen) {
+      paint_chalk_layer(pen, picture.chalk_layer)
+    }
   }
 
   <div
