@@ -5,6 +5,7 @@ import ./bedtime { Bedtime, NightClock, Verdict }
 import ./chalk_box { ChalkBox }
 import ./commands { run }
 import ./dares { DareButton }
+import ./double_clicks
 import ./forecast { Forecast }
 import ./game
 import ./help { Help }
@@ -43,7 +44,7 @@ view Page() {
     if not (event.repeat and order == :go_on) { run(order) }
   }
 
-  <main class="game dark" on.keydown={hear(event)}>
+  <main class="game dark" on.mount={double_clicks.watch()} on.keydown={hear(event)}>
     <header>
       <h1>"Chalk " <em>"until"</em> " Cockcrow"</h1>
       <Rooms/>

@@ -1,7 +1,7 @@
 // The clock over the room, the verdict, and the button that moves the night along.
-import browser
 import icons { Icon }
 import ./commands { Order, run }
+import ./double_clicks
 import ./game
 import ./level { lessons }
 import ./progress
@@ -42,38 +42,16 @@ pub view Bedtime() {
     none
   }
 
-  // The latest run of clicks began on one of these buttons.
-  var was_clicked = false
-
   fn click(order: Order) {
-    @was_clicked = true
+    double_clicks.count_as_one()
     run(order)
-  }
-
-  fn drop_if_repeated(event: MouseEvent) {
-    if event.detail <= 1 { @was_clicked = false }
-    if @was_clicked {
-      event.prevent_default()
-      event.stop_propagation()
-    }
-  }
-
-  // A click here changes the panel and may scroll the page, so the rest of a double click could
-  // land on anything. It mustn't press that, or take the focus there.
-  fn watch_for_double_clicks() {
-    document.on_mousedown(event => drop_if_repeated(event), capture: true)
-    document.on_click(event => drop_if_repeated(event), capture: true)
   }
 
   if @onward is some(next) {
     <button class="primary" on.click={click(:enter(next))}>"On to the {next.title}"</button>
   }
 
-  <button
-    class.primary={vigil.phase != :night and @onward is none}
-    on.mount={watch_for_double_clicks()}
-    on.click={click(:go_on)}
-  >
+  <button class.primary={vigil.phase != :night and @onward is none} on.click={click(:go_on)}>
     match vigil.phase {
       :evening => { <Icon name={icons.moon}/> "Blow out the candle" }
       :night => { <Icon name={icons.fast_forward}/> "Skip to the end" }
