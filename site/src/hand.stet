@@ -24,17 +24,21 @@ pub var tool = Tool.chalk
 pub var place: Cell? = none
 
 // Where the hand has been since it went down. It's empty while the hand is up.
-var path = Trail()
+var trail_so_far = Trail()
 
-pub live is_down = not @path.cells.is_empty()
+pub live is_down = not @trail_so_far.cells.is_empty()
 
 // The line that would be drawn if the chalk were lifted now.
-pub live trail = if @is_down and @place is some(place) { @path.lifted_at(place) } else { Trail() }
+pub live trail_if_lifted = if @is_down and @place is some(place) {
+  @trail_so_far.lifted_at(place)
+} else {
+  Trail()
+}
 
-tested claim if @is_down { @trail.cells.last() == @place }
+tested claim if @is_down { @trail_if_lifted.cells.last() == @place }
 
 live stroke_trial: Trial<StrokeRefusal>? = if @is_down and @tool is :chalk | :ruler {
-  game.drawing.try_stroke(@trail)
+  game.drawing.try_stroke(@trail_if_lifted)
 } else {
   none
 }
@@ -45,7 +49,7 @@ tested claim if @job is not none { game.level == :spare and vigil.phase == :even
 
 // The furnishing that would be tried if the hand were lifted now.
 pub live change: Change? = if @job is some(job)
-    and @path.cells.first() is some(start)
+    and @trail_so_far.cells.first() is some(start)
     and @place is some(place) {
   job.change_in(game.plan, start, place)
 } else {
@@ -80,7 +84,7 @@ pub live sealed_imp: Imp? = if @stroke_trial is some(:refused(why)) {
 // The rag takes one stroke at a time: the one that it's over, or the last that it was rubbed
 // across.
 live rag_index: Int? = if @tool == :rag and vigil.phase == :evening and @place is some(place) {
-  last_stroke_near(game.drawing, @path.cells + [place])
+  last_stroke_near(game.drawing, @trail_so_far.cells + [place])
 } else {
   none
 }
@@ -120,31 +124,35 @@ pub fn stop_furnishing() {
 
 pub fn press(cell: Cell) {
   // A second press would throw away the stroke that's under way.
-  proved require @path.cells.is_empty()
+  proved require @trail_so_far.cells.is_empty()
 
   dares.forget_smudge()
   if vigil.phase != :evening { return }
   @place = cell
-  @path = Trail.at(cell)
+  @trail_so_far = Trail.at(cell)
 }
 
 pub fn move_to(cell: Cell) {
   if @place == cell { return }
   @place = cell
-  start = @path.cells.first() else return
-  if @tool == :ruler { @path = trail_through([start, cell]) } else { @path.extend(cell) }
+  start = @trail_so_far.cells.first() else return
+  if @tool == :ruler {
+    @trail_so_far = trail_through([start, cell])
+  } else {
+    @trail_so_far.extend(cell)
+  }
 }
 
 pub fn lift() {
   if not @is_down { return }
   match @tool {
-    :chalk | :ruler => game.draw(@trail)
+    :chalk | :ruler => game.draw(@trail_if_lifted)
     :rag => if @rag_index is some(index) { game.erase(index) }
     :thumb => if @rub is not none and @place is some(place) { game.rub(place) }
     :furnish(_) => if @change is some(change) { game.furnish(change) }
   }
 
-  @path = Trail()
+  @trail_so_far = Trail()
 }
 
 pub fn nudge(across: Int, down: Int) {
@@ -157,7 +165,7 @@ pub fn press_or_lift() {
 }
 
 // Gives up the gesture, and changes nothing.
-pub fn cancel() { @path = Trail() }
+pub fn cancel() { @trail_so_far = Trail() }
 
 pub fn leave() {
   if not @is_down { @place = none }

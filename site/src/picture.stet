@@ -39,7 +39,7 @@ fn chalk_lines() -> List<Line> {
   }
 
   if hand.sealed_imp is not none {
-    lines.push(Line(game.drawing.stroke_along(hand.trail).marks, red))
+    lines.push(Line(game.drawing.stroke_along(hand.trail_if_lifted).marks, red))
   }
 
   lines
