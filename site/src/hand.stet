@@ -23,7 +23,8 @@ pub var tool = Tool.chalk
 // It's none while the hand is away from the room.
 pub var place: Cell? = none
 
-// Where the hand has been since it went down. It's empty while the hand is up.
+// Where the hand has been since it went down, without its shakes, or the ruler's straight line.
+// It's empty while the hand is up.
 var trail_so_far = Trail()
 
 pub live is_down = not @trail_so_far.cells.is_empty()

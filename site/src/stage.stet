@@ -1,4 +1,5 @@
-// The room, as a stack of canvases. Each is painted only when its picture has changed or been lost.
+// The room, as a stack of canvases. The scenery and the chalk are only painted when they've changed
+// or been lost, and the action is painted in every frame.
 import browser
 import ./game
 import ./hand

@@ -66,17 +66,17 @@ fn keep_letters(event: KeyEvent) {
 view Allowance() {
   var typed = ""
 
-  task follow_the_room {
+  task follow_the_allowance {
     restart on game.plan.chalk
 
-    show_the_rooms()
+    show_the_allowance()
   }
 
-  fn show_the_rooms() { @typed = "{game.plan.chalk / 10}" }
+  fn show_the_allowance() { @typed = "{game.plan.chalk / 10}" }
 
   fn submit() {
     run(:furnish(:set_chalk(@typed.trim().to_int())))
-    show_the_rooms()
+    show_the_allowance()
   }
 
   <form on.submit={submit()}>

@@ -53,8 +53,8 @@ pub proof fn arrives_as_sent(drawing: Drawing) {
   }
 }
 
-// What would be unfair: a dare that can't be won with its chalk. A guest who traces its hints in
-// order is allowed each one whole, and then lasts until dawn.
+// What would be unfair: a dare that can't be won with its chalk. A guest who repeats the sender's
+// strokes exactly is allowed each one whole, and then lasts until dawn.
 pub proof fn can_be_won(dare: Dare, senders: Drawing, guests: Drawing) {
   require dare.senders_drawing() == senders
   require guests.room.plan == dare.layout and guests.strokes.is_prefix_of(senders.strokes)

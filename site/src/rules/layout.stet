@@ -149,7 +149,7 @@ fn has_all_of(one: Plan, other: Plan) -> Bool {
     and other.imps.all(imp => one.imps.has(imp))
 }
 
-// The limits, in the ticket's own numbers.
+// The limits that README.md gives. They're spelled out, so that a slip in a constant is caught.
 pub proof fn layouts_keep_the_limits(layout: Layout) {
   claim layout.furniture.size <= 30 and 1 <= layout.imps.size <= 4 and 200 <= layout.chalk <= 6000
   claim every piece in layout.furniture {

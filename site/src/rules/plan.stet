@@ -1,4 +1,4 @@
-// The layout of a room: its furniture, its bed and its mouseholes.
+// A room's furniture, bed, mouseholes and chalk. A Layout is a Plan that keeps furnishing's rules.
 import json { Json }
 import ./grid { Area, Cell, columns, rows }
 import ./imp { Imp }

@@ -6,7 +6,7 @@ import ./plan { Plan }
 import ./route { Route, is_shortest_route, shortest_route }
 import ./way { is_sealed_out }
 
-// The furniture never moves, so each imp's footing among it is only worked out once.
+// Each imp's footing among the furniture is worked out once. Furnishing makes a new Room.
 pub type Room {
   pub readonly plan: Plan,
   pub readonly solids: ProofOnly<List<Cell>>,

@@ -80,8 +80,9 @@ pub fn Trail.lifted_at(self, hand: Cell) -> Trail {
   Trail { cells: @cells + line_after(@cells[@cells.size - 1], hand) }
 }
 
+// The ruler and the master's hints use this. A freehand line calls `extend` itself, for each move.
 pub fn trail_through(corners: [Cell]) -> Trail {
-  // Wherever the hand goes later, no place that it has been is lost.
+  // No corner is lost, whichever ones come after it.
   claim every corner in corners { result.passes_by(corner) }
 
   var trail = Trail()
