@@ -40,6 +40,10 @@ body {
   --stage-width: max(26rem, (100dvh - 8.25rem) * 4 / 3);
   --panel-width: min(19.5rem, 49vw);
   --header-height: 4rem;
+  --notice-height: 4rem;
+
+  /* On a phone that's on its side, the room is this wide, so that it and its line fill the height. */
+  --phone-stage-width: min(100%, (100dvh - var(--header-height) - var(--notice-height)) * 4 / 3);
 
   /* A panel that scrolls cuts off what's outside it, so it keeps this much space for glows and rings. */
   --glow: 0.5rem;
@@ -86,7 +90,7 @@ h1 em { color: var(--candle); }
 .notice {
   position: relative;
   grid-area: notice;
-  min-height: 4rem;
+  min-height: var(--notice-height);
   margin: 0;
   padding-top: 0.8rem;
   color: var(--dim);
@@ -137,19 +141,6 @@ dialog.help { width: 36rem; }
 dialog.help h2 { color: var(--candle); font-size: 1.5rem; font-weight: 400; outline: none; }
 dialog.help li + li { margin-top: 0.4rem; }
 
-/* On an upright phone, everything goes in one column, with the tools next to the room. */
-@media (orientation: portrait) and (max-width: 60rem) {
-  .game { padding: 0.5rem 0.4rem 1.5rem; }
-  .game > header { margin-bottom: 0.75rem; padding-inline: 0.4rem; }
-  h1 { font-size: 1.45rem; }
-  [role="tablist"] { order: 1; flex-wrap: wrap; justify-content: space-between; gap: 0 0.5rem; width: 100%; }
-  [role="tab"] { flex: 1 0 21%; justify-content: center; font-size: 0.9rem; }
-  .room { grid-template: "stage" "notice" "panel" / minmax(0, 1fr); }
-  .notice { min-height: 4.75rem; padding-top: 0.5rem; font-size: 1rem; }
-  .panel > [aria-label="Forecast"] { order: 1; }
-  .panel:not(:has(.verdict)) > button { order: 2; }
-}
-
 /* In any window that's wider than it's tall, the room stays in view, and only the panel scrolls. */
 @media (orientation: landscape) {
   .panel {
@@ -162,37 +153,57 @@ dialog.help li + li { margin-top: 0.4rem; }
   .panel > * { flex: none; }
 }
 
-/* In a small one, the header shrinks to keep eight tabs in its row. */
-@media (orientation: landscape) and ((max-width: 66rem) or (max-height: 40rem)) {
+/*
+ * A large window needs no more. Each smaller one gets just one of the blocks below, which has all
+ * that's different at that size. They repeat each other a little, so that each can be read alone.
+ */
+
+/* On an upright phone, everything goes in one column, with the tools next to the room. */
+@media (orientation: portrait) and (width <= 60rem) {
+  .game { --notice-height: 4.75rem; padding: 0.5rem 0.4rem 1.5rem; }
+  .game > header { margin-bottom: 0.75rem; padding-inline: 0.4rem; }
+  h1 { font-size: 1.45rem; }
+  [role="tablist"] { order: 1; flex-wrap: wrap; justify-content: space-between; gap: 0 0.5rem; width: 100%; }
+  [role="tab"] { flex: 1 0 21%; justify-content: center; font-size: 0.9rem; }
+  .room { grid-template: "stage" "notice" "panel" / minmax(0, 1fr); }
+  .notice { padding-top: 0.5rem; font-size: 1rem; }
+  .panel > [aria-label="Forecast"] { order: 1; }
+  .panel:not(:has(.verdict)) > button { order: 2; }
+}
+
+/* In a small window that isn't a phone's, the header shrinks to keep eight tabs in its row. */
+@media (orientation: landscape) and (width > 40rem) and (height > 30rem) and ((width <= 66rem) or (height <= 40rem)) {
   .game > header { flex-wrap: nowrap; gap: 0.75rem; }
   h1 { font-size: 1.1rem; white-space: nowrap; }
   [role="tablist"] { gap: 0.75rem; min-width: 0; overflow-x: auto; }
   [role="tab"] { height: 2.5rem; font-size: 0.85rem; }
 }
 
-/* On a phone that's on its side, the room and its line fill the height. */
-@media (orientation: landscape) and ((max-width: 40rem) or (max-height: 30rem)) {
-  .game { --header-height: 2.75rem; --notice-height: 3rem; --glow: 0rem; max-width: 56rem; padding: 0 0.75rem; }
-  [role="tab"] { height: var(--header-height); min-height: 0; }
+/* On a phone that's on its side, the header is low, and the room and its line fill the rest. */
+@media (orientation: landscape) and (width > 40rem) and (height <= 30rem) {
+  .game { --header-height: 2.75rem; --glow: 0rem; max-width: 56rem; padding: 0 0.75rem; }
+  .game > header { flex-wrap: nowrap; gap: 0.75rem; }
+  h1 { font-size: 1.1rem; white-space: nowrap; }
+  [role="tablist"] { gap: 0.75rem; min-width: 0; overflow-x: auto; }
+  [role="tab"] { height: var(--header-height); min-height: 0; font-size: 0.85rem; }
   .room { gap: 0 0.75rem; }
-  .room > .stage {
-    justify-self: center;
-    width: min(100%, (100dvh - var(--header-height) - var(--notice-height)) * 4 / 3);
-  }
+  .room > .stage { justify-self: center; width: var(--phone-stage-width); }
+  .notice { padding-top: 0.3rem; font-size: 0.9rem; line-height: 1.2; }
 
-  .notice { min-height: var(--notice-height); padding-top: 0.3rem; font-size: 0.9rem; line-height: 1.2; }
+  /* The longest line takes two rows, or three under a narrow room. */
+  @media (width > 48rem) { .game { --notice-height: 3rem; } }
+  @media (width <= 48rem) { .game { --notice-height: 3.75rem; } }
 }
 
-/* Under a narrow room, the longest line takes three rows. */
-@media (orientation: landscape) and (max-width: 48rem) {
-  .game { --notice-height: 3.75rem; }
-}
-
-/* On the smallest, the title gives up its place to the tabs, and only a screen reader has it. */
-@media (orientation: landscape) and (max-width: 40rem) {
-  h1 { position: absolute; clip-path: inset(50%); }
-  [role="tablist"] { flex: 1; justify-content: space-between; gap: 0.25rem; }
-  [role="tab"] { font-size: 0.8rem; }
-  .notice { font-size: 0.85rem; }
+/* On a small phone that's on its side, the tabs also take the title's place, and only a screen reader has it. */
+@media (orientation: landscape) and (width <= 40rem) {
+  .game { --header-height: 2.75rem; --notice-height: 3.75rem; --glow: 0rem; max-width: 56rem; padding: 0 0.75rem; }
+  .game > header { flex-wrap: nowrap; gap: 0.75rem; }
+  h1 { position: absolute; clip-path: inset(50%); font-size: 1.1rem; white-space: nowrap; }
+  [role="tablist"] { flex: 1; justify-content: space-between; gap: 0.25rem; min-width: 0; overflow-x: auto; }
+  [role="tab"] { height: var(--header-height); min-height: 0; font-size: 0.8rem; }
+  .room { gap: 0 0.75rem; }
+  .room > .stage { justify-self: center; width: var(--phone-stage-width); }
+  .notice { padding-top: 0.3rem; font-size: 0.85rem; line-height: 1.2; }
   .panel section { padding-inline: 0.6rem; }
 }
