@@ -1,10 +1,7 @@
 import test_tabs { TestColor, css }
-import ./level { Level }
-import ./player {
-  color_on, draw, link_to, open_game, open_maze, open_room, open_spare_room, text_of,
-}
+import ./player { color_on, open_game, open_room, open_spare_room }
 import ./rules/plan { Kind }
-import ./rules/samples { maze_room, piece, room_with }
+import ./rules/samples { piece, room_with }
 
 with test_tabs
 
@@ -52,58 +49,6 @@ test "the lesson opens and closes, and its keys don't reach the game" {
   tab.press("b")
   tab.click("Take up the chalk")
   expect tab.count(css("dialog")) == 0 and tab.is_visible("Blow out the candle")
-}
-
-test "the busiest room fits a laptop, and a phone either way up" {
-  tab = open_room("Study")
-  tab.resize(1366, 700)
-  button = tab.bounding_box("Blow out the candle")
-  expect button.y + button.height <= 700.0
-  for (width, height) in [(360, 740), (844, 390)] {
-    tab.resize(width, height)
-    expect not tab.overflows_horizontally(css("html"))
-  }
-}
-
-test "all eight tabs can be reached on a phone either way up, with no scrolling sideways" {
-  set_time_limit(120s)
-  tab = open_game()
-  (width, height) = each((390, 800), (844, 390))
-  tab.resize(width, height)
-  tab.visit(link_to(maze_room))
-  boxes = tab.bounding_boxes(css("[role=tab]"))
-  expect boxes.size == 8 and boxes.all(box => box.x >= 0.0 and box.x + box.width <= F64(width))
-  for level in Level.all {
-    tab.click(level.title)
-    expect text_of(tab, "[aria-selected=true]") == level.title
-    expect not tab.overflows_horizontally(css("html"))
-  }
-}
-
-test "all four tools fit in one row on a phone, either way up" {
-  set_time_limit(120s)
-  tab = open_game()
-  for (width, height) in [(320, 640), (390, 800), (844, 390)] {
-    tab.resize(width, height)
-    boxes = tab.bounding_boxes(css(".tool"))
-    expect tab.texts(css(".tool")) == ["Chalk", "Ruler", "Rag", "Thumb"]
-    expect boxes.all(box => box.y == boxes[0].y and min(box.width, box.height) >= 44.0)
-    expect boxes[0].x >= 0.0 and boxes[3].x + boxes[3].width <= F64(width)
-    expect not tab.overflows_horizontally(css(".tool", text: "Thumb"))
-    expect not tab.overflows_horizontally(css("html"))
-  }
-}
-
-test "the room and its longest line both fit a phone on its side" {
-  set_time_limit(120s)
-  tab = open_maze()
-  tab.visit(link_to(maze_room))
-  tab.resize(844, 390)
-  for button in ["Spare Room", "Furnish", "Remove"] { tab.click(button) }
-  draw(tab, [(115, 95)])
-  (room, line) = (tab.bounding_box(css(".stage")), tab.bounding_box(css(".alarming")))
-  expect tab.bounding_box(css("h1")).y >= 0.0 and room.height > 280.0
-  expect room.y + room.height <= line.y and line.y + line.height <= 390.0
 }
 
 test "the sound stays off once it's been turned off" {

@@ -1,7 +1,11 @@
-// How the page fits windows of different sizes, with a finger as the only way to get about.
+// How the page fits windows of different sizes. On a touch screen, a finger is the only way to get
+// about.
 import random
 import test_tabs { BoundingBox, BrowserTab, css, wait }
-import ./player { chalk_left, draw, link_to, open_game, open_spare_room, text_of }
+import ./level { Level }
+import ./player {
+  chalk_left, draw, link_to, open_game, open_room, open_spare_room, text_of, use_tool,
+}
 import ./rules/grid { Cell }
 import ./rules/imp { Imp }
 import ./rules/plan { Plan }
@@ -19,9 +23,9 @@ fn Screen.new(tab: BrowserTab, size: (Int, Int)) -> Screen {
 }
 
 // A Spare Room with four imps has the tallest panel, and a dare adds the eighth tab.
-fn open_busiest() -> BrowserTab {
+fn open_busiest(has_touch_screen: Bool = true) -> BrowserTab {
   imps = [8, 30, 90, 111].map(y => Imp { breed: :grub, hole: Cell(8, y) })
-  tab = open_spare_room(Plan { ..maze_room, imps }, has_touch_screen: true)
+  tab = open_spare_room(Plan { ..maze_room, imps }, has_touch_screen: has_touch_screen)
   tab.visit(link_to(maze_room))
   tab
 }
@@ -42,6 +46,8 @@ fn Screen.shows(self, target: Str) -> Bool {
     height: @height,
   })
 }
+
+fn Screen.spans(self, box: BoundingBox) -> Bool { box.x >= 0.0 and box.x + box.width <= @width }
 
 // Swipes beside the room or under it, until all of the target is in view. A tap alone would scroll
 // to it as no finger can.
@@ -122,14 +128,18 @@ fn size_from(least: Int, most: Int, edit rng: random.Rng) -> Int {
 
 test "any wide window keeps the room and its longest line in view, with the panel beside them" {
   set_time_limit(180s)
-  tab = open_busiest()
+  tab = open_busiest(has_touch_screen: each(true, false))
   tab.click("Spare Room")
-  draw(tab, [(100, 95), (140, 95)])
-  for button in ["Furnish", "Remove"] { tab.click(button) }
-  draw(tab, [(115, 95)])
+  for y in [92, 95] { draw(tab, [(100, y), (140, y)]) }
+  tab.click("Furnish")
+  use_tool(tab, "Remove", [(115, 95)])
+  expect text_of(tab, ".alarming").ends_with("Rub out the red strokes first.")
 
   var rng = random.new(1)
-  var sizes: List<(Int, Int)> = [(568, 280), (568, 567), (641, 280), (2560, 280), (1280, 800)]
+  var sizes: List<(Int, Int)> = [
+    (568, 280), (568, 567), (641, 280), (844, 390), (2560, 280), (1280, 800),
+  ]
+
   for _ in 0..30 {
     width = size_from(568, 1600, edit rng)
     sizes.push((width, size_from(280, min(width - 1, 1000), edit rng)))
@@ -146,6 +156,11 @@ test "any wide window keeps the room and its longest line in view, with the pane
 
     (room, panel) = (tab.bounding_box(css(".stage")), tab.bounding_box(css(".panel")))
     expect room.width >= 200.0 and room.x + room.width <= panel.x
+    expect room.y + room.height <= tab.bounding_box(css(".alarming")).y
+    if size == (844, 390) {
+      expect room.height > 280.0 and tab.bounding_box(css("h1")).y >= 0.0
+    }
+
     expect not tab.overflows_horizontally(css("html, .panel, .tool"))
   }
 }
@@ -175,5 +190,31 @@ test "the room is as large as there's space for on a phone either way up, and on
   for (width, height, room_width) in [(390, 800, 377.2), (844, 390, 397.3), (1280, 800, 890.7)] {
     tab.resize(width, height)
     expect tab.bounding_box(css(".stage")).width.is_near(room_width, 0.1)
+  }
+}
+
+test "the Study's four imps leave the candle in view on a laptop" {
+  tab = open_room("Study")
+  tab.resize(1366, 700)
+  button = tab.bounding_box("Blow out the candle")
+  expect button.y + button.height <= 700.0
+}
+
+test "a phone either way up fits four tools in a row, and eight tabs, with no scrolling sideways" {
+  set_time_limit(120s)
+  tab = open_game()
+  screen = Screen(tab, each((320, 640), (360, 740), (390, 800), (844, 390)))
+  tools = tab.bounding_boxes(css(".tool"))
+  expect tab.texts(css(".tool")) == ["Chalk", "Ruler", "Rag", "Thumb"]
+  expect tools.all(box => box.y == tools[0].y and min(box.width, box.height) >= 44.0)
+  expect tools.all(box => screen.spans(box)) and not tab.overflows_horizontally(css("html, .tool"))
+
+  tab.visit(link_to(maze_room))
+  tabs = tab.bounding_boxes(css("[role=tab]"))
+  expect tabs.size == 8 and tabs.all(box => screen.spans(box))
+  for level in Level.all {
+    tab.click(level.title)
+    expect text_of(tab, "[aria-selected=true]") == level.title
+    expect not tab.overflows_horizontally(css("html"))
   }
 }
