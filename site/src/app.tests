@@ -1,11 +1,38 @@
-import test_tabs { TestColor, css }
-import ./player { color_on, open_game, open_room, open_spare_room }
+import test_tabs { TestColor, css, wait }
+import ./player { chalk_left, color_on, open_game, open_room, open_spare_room, text_of }
 import ./rules/plan { Kind }
 import ./rules/samples { piece, room_with }
 
 with test_tabs
 
 const sheet = TestColor { r: 243, g: 233, b: 212, a: 255 }
+
+// These are the rows of README.md's table.
+const first_night: List<(List<(Text, Int)>, Text)> = [
+  ([("tab", 5), ("left", 6), ("up", 11)], "320.0 inches, 1:28 am"),
+  ([("space", 1), ("down", 16), ("right", 12), ("down", 2), ("space", 1)], "200.2 inches, 5:09 am"),
+  ([("right", 6), ("space", 1), ("up", 14), ("space", 1)], "142.2 inches, 7:02 am"),
+]
+
+test "the keys in README.md win the first night" {
+  set_time_limit(180s)
+  tab = open_game()
+  for (keys, figures) in first_night {
+    for (key, times) in keys {
+      for _ in 0..times { tab.press(key) }
+    }
+
+    expect "{chalk_left(tab)}, {text_of(tab, ".arrival")}" == figures
+  }
+
+  tab.press("b")
+  wait(14s)
+  expect tab.count(css(".verdict")) == 0
+  wait(2s)
+  expect text_of(tab, ".verdict h3") == "Cock-a-doodle-doo!"
+  expect tab.has_text(css(".verdict"), "with 62 minutes to spare")
+  expect tab.is_visible("Garret (survived)") and tab.is_visible("On to the Scullery")
+}
 
 test "each room has its own story, and its bed is painted where it stands" {
   tab = open_game()
